@@ -1,0 +1,53 @@
+// The quantities that a user enters, and how the results are written out.
+//
+// The ranges are far above what a small satellite needs. They keep an orbit's totals, in
+// millijoules and bytes, inside an Int.
+
+pub type Watts = Decimal(3) where 0 <= it <= 10_000
+pub type WattHours = Decimal(3) where 0 <= it <= 1_000_000
+pub type KilobytesPerSecond = Decimal(3) where 0 <= it <= 1_000_000
+pub type Megabytes = Decimal(6) where 0 <= it <= 100_000_000
+pub type SlotSeconds = Int where 1 <= it <= 3600
+
+pub const millijoules_per_milliwatt_hour = 3600
+
+// Writes a number without the zeros after its point.
+pub fn plain<D: Decimal>(number: D) -> Text { "{number.text().without_trailing_zeros()}" }
+
+// Writes an amount to three places, in the largest unit that it reaches. An amount that's too
+// small to show is never written as 0, since a shortage of nothing would make no sense.
+fn scaled(amount: Int, units: [(Int, Str)]) -> Text {
+  require amount >= 0, not units.is_empty()
+
+  (size, name) = units.first_where(unit => amount >= unit.0) else units[units.size - 1]
+  thousandths = amount.mul_div(1000, size, :half_up) else panic("an amount fits in its own unit")
+  if thousandths == 0 and amount > 0 { return "<0.001 {name}" }
+  "{plain(Thousandths.units(thousandths))} {name}"
+}
+
+type Thousandths = Decimal(3)
+
+pub fn energy_text(millijoules: Int) -> Text { scaled(millijoules, [(3_600_000, "Wh")]) }
+
+pub fn data_text(bytes: Int) -> Text {
+  scaled(bytes, [(1_000_000_000, "GB"), (1_000_000, "MB"), (1000, "kB"), (1, "B")])
+}
+
+// Writes the time since the start of the orbit, as h:mm:ss.
+pub fn clock_text(seconds: Int) -> Text {
+  "{seconds / 3600}:{(seconds / 60 % 60).zero_pad(2)}:{(seconds % 60).zero_pad(2)}"
+}
+
+// Returns `part` of `whole` on a scale from 0 to `top`. Only nothing gives 0, and only the whole
+// gives `top`, so a gauge never looks empty or full when it isn't.
+pub fn gauge(part: Int, whole: Int, top: Int) -> Int {
+  require 0 <= part <= whole, top >= 2
+  claim 0 <= result <= top
+  claim (result == 0) == (part == 0)
+  claim (result == top) == (part == whole and part > 0)
+
+  if part == 0 { return 0 }
+  if part == whole { return top }
+  nearest = part.mul_div(top, whole, :half_up) else panic("a share is less than the whole")
+  nearest.clamp(1, top - 1)
+}
