@@ -64,11 +64,12 @@ pub fn Equipment.set_mode_in(edit self, slot: Size, mode: Size) {
 }
 
 // Drops slots from the end, or adds ones in which it's off.
-pub fn Equipment.resize(edit self, slot_count: Size) {
-  claim @schedule.size == slot_count and @name == old @name
+pub fn Equipment.resized(self, slot_count: Size) -> Equipment {
+  claim result.schedule.size == slot_count and result.name == @name
 
-  @schedule.truncate(slot_count)
-  @schedule.grow_to(slot_count, off)
+  var schedule = copy @schedule.first_items(slot_count)
+  schedule.grow_to(slot_count, off)
+  Equipment { ..self, schedule }
 }
 
 pub fn Equipment.add_mode(edit self, take mode: Mode) {

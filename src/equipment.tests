@@ -29,10 +29,7 @@ test "a mode can keep its name, but can't take another's" {
 }
 
 test "added slots are off" {
-  var item = camera()
-  item.resize(2)
-  item.resize(3)
-  expect row(item) == "off standby off"
+  expect row(camera().resized(2).resized(3)) == "off standby off"
 }
 
 test "a name is one line of text" {
