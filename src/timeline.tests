@@ -1,0 +1,46 @@
+import ./example { example_plan }
+import ./samples { Sample }
+
+test "the example's timeline" {
+  expect to_csv(example_plan()).replace("\r\n", "\n") == """
+    seconds,time,equipment,mode,watts,kilobytes_per_second
+    0,0:00:00,Computer,run,0.4,0.05
+    0,0:00:00,Camera,off,0,0
+    0,0:00:00,Heater,off,0,0
+    0,0:00:00,Radio,off,0,0
+    720,0:12:00,Camera,standby,0.3,0
+    1080,0:18:00,Camera,photo,1.5,4
+    1800,0:30:00,Camera,standby,0.3,0
+    2160,0:36:00,Camera,off,0,0
+    2160,0:36:00,Radio,listen,0.2,0
+    2520,0:42:00,Radio,send,4,4.8
+    3240,0:54:00,Radio,off,0,0
+    3960,1:06:00,Heater,low,0.8,0
+    4680,1:18:00,Heater,high,2,0
+    5400,1:30:00,Heater,low,0.8,0
+
+    """
+}
+
+test "a name can't break a row, or run as a formula" {
+  var plan = example_plan()
+  plan.change_equipment(0, (edit item) => item.name = `=A1,"B"`)
+  expect csv.rows(to_csv(plan), ',')[1] == ["0", "0:00:00", `'=A1,"B"`, "run", "0.4", "0.05"]
+}
+
+test "following the exported text gives the grid" (sample: Sample) {
+  plan = sample.plan()
+  lines = csv.rows(to_csv(plan), ',')
+  var modes = Map<Text, Text>(), next = 1
+  for slot in 0..plan.slots.size {
+    while next < lines.size and lines[next][0] == "{slot * 3600}" {
+      expect modes.get(lines[next][2]) != lines[next][3]
+      modes[lines[next][2]] = lines[next][3]
+      next += 1
+    }
+
+    for item in plan.equipment { expect modes[item.name] == item.mode_in(slot).name }
+  }
+
+  expect next == lines.size
+}
