@@ -1,0 +1,110 @@
+// Draws the grid of equipment against time slots.
+import extra/tui { Color, Frame, Style }
+import ./app { App }
+import ./grid { Row }
+import ./units { clock_text }
+
+const title_width = 13
+
+// Three characters and a gap, which is enough for a percentage.
+const min_cell_width = 4
+const max_cell_width = 9
+const ruler_spacing = 12
+
+const mode_colors: [Color] = [:cyan, :green, :magenta, :yellow, :blue, :white]
+const muted = Style { dim: true }
+
+// The rows or the slots that are in view.
+data Span { first: Size, end: Size }
+
+// Keeps the cursor in the middle, unless that would leave part of the room empty.
+fn span_around(cursor: Size, count: Size, room: Int) -> Span {
+  size = min(count, max(room, 1))
+  first = (cursor - size / 2).clamp(0, count - size)
+  Span { first, end: first + size }
+}
+
+data Columns { slots: Span, width: Size }
+
+fn Columns.left_of(self, slot: Size) -> Int { title_width + (slot - @slots.first) * @width }
+
+// Fills a slot's cell with the text, and leaves a gap before the next cell.
+fn Columns.put(self, edit frame: Frame, slot: Size, line: Int, text: Str, style: Style) {
+  frame.put(@left_of(slot), line, fitted(text, @width - 1), style)
+}
+
+// Cuts or pads the text to this many columns. A cell is too narrow to spend one on an ellipsis.
+fn fitted(text: Str, width: Size) -> Text {
+  var kept = ""
+  for char in text.chars {
+    if tui.display_width("{kept}{char}") > width { break }
+    kept.push_char(char)
+  }
+
+  kept + " ".repeat(width - tui.display_width(kept))
+}
+
+pub fn draw(edit frame: Frame, app: App) {
+  slot_count = app.plan.slots.size
+  room = frame.columns - title_width
+  width = (room / slot_count).clamp(min_cell_width, max_cell_width)
+  columns = Columns { slots: span_around(app.slot, slot_count, room / width), width }
+  row_count = grid.row_count(app.plan.value)
+  rows = span_around(app.row, row_count, frame.rows - 1)
+
+  draw_ruler(edit frame, app, columns)
+  for position in rows.first..rows.end {
+    line = 1 + position - rows.first
+    draw_row(edit frame, app, columns, position, line)
+  }
+
+  // Arrows show where there's more of the grid.
+  if rows.first > 0 { frame.put(title_width - 1, 1, "↑", muted) }
+  if rows.end < row_count {
+    frame.put(title_width - 1, rows.end - rows.first, "↓", muted)
+  }
+
+  if columns.slots.first > 0 { frame.put(title_width - 1, 0, "←", muted) }
+  if columns.slots.end < slot_count { frame.put(frame.columns - 1, 0, "→", muted) }
+}
+
+fn draw_ruler(edit frame: Frame, app: App, columns: Columns) {
+  frame.put(0, 0, "Time", muted)
+  step = ruler_spacing.ceil_div(columns.width)
+  for slot in columns.slots.first..columns.slots.end {
+    mark = "▏{clock_text(app.plan.start_of(slot))}"
+    left = columns.left_of(slot)
+    if slot % step == 0 and left + tui.display_width(mark) < frame.columns {
+      frame.put(left, 0, mark, muted)
+    }
+  }
+}
+
+fn draw_row(edit frame: Frame, app: App, columns: Columns, position: Size, line: Int) {
+  row = grid.row_at(position)
+  is_current = position == app.row
+  title = tui.truncate(row.title(app.plan.value), title_width - 1)
+  frame.put(0, line, title, Style { bold: is_current })
+
+  choices = row.choices(app.plan.value)
+  for slot in columns.slots.first..columns.slots.end {
+    choice = row.choice_in(app.plan.value, slot)
+    text: Str = if choice == 0 { "·" } else { choices[choice] }
+    style = if is_current and slot == app.slot {
+      Style { reverse: true, bold: true }
+    } else {
+      cell_style(row, choice)
+    }
+
+    columns.put(edit frame, slot, line, text, style)
+  }
+}
+
+fn cell_style(row: Row, choice: Size) -> Style {
+  if choice == 0 { return muted }
+  match row {
+    :sunlight => Style { color: :yellow, bold: true }
+    :pass => Style { color: :green, bold: true }
+    :equipment(_) => Style { color: mode_colors[(choice - 1) % mode_colors.size] }
+  }
+}
