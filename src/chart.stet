@@ -1,8 +1,10 @@
-// Draws the grid of equipment against time slots.
+// Draws the grid of equipment against time slots, and beneath it the charge and the memory in use.
 import extra/tui { Color, Frame, Style }
 import ./app { App }
+import ./budget { Level, Outcome }
 import ./grid { Row }
-import ./units { clock_text }
+import ./shortage { Resource }
+import ./units { clock_text, data_text, energy_text, gauge }
 
 const title_width = 13
 
@@ -10,6 +12,9 @@ const title_width = 13
 const min_cell_width = 4
 const max_cell_width = 9
 const ruler_spacing = 12
+
+const max_bar_height = 6
+const eighths: [Str] = [" ", "▁", "▂", "▃", "▄", "▅", "▆", "▇", "█"]
 
 const mode_colors: [Color] = [:cyan, :green, :magenta, :yellow, :blue, :white]
 const muted = Style { dim: true }
@@ -50,13 +55,21 @@ pub fn draw(edit frame: Frame, app: App) {
   width = (room / slot_count).clamp(min_cell_width, max_cell_width)
   columns = Columns { slots: span_around(app.slot, slot_count, room / width), width }
   row_count = grid.row_count(app.plan.value)
-  rows = span_around(app.row, row_count, frame.rows - 1)
+
+  // Besides the rows and the bars, there's the ruler, and a line of numbers for each gauge.
+  spare_lines = frame.rows - 3
+  bar_height = ((spare_lines - row_count) / 2).clamp(1, max_bar_height)
+  rows = span_around(app.row, row_count, spare_lines - 2 * bar_height)
 
   draw_ruler(edit frame, app, columns)
   for position in rows.first..rows.end {
     line = 1 + position - rows.first
     draw_row(edit frame, app, columns, position, line)
   }
+
+  top = 1 + rows.end - rows.first
+  draw_gauge(edit frame, app, columns, :power, top, bar_height)
+  draw_gauge(edit frame, app, columns, :memory, top + 1 + bar_height, bar_height)
 
   // Arrows show where there's more of the grid.
   if rows.first > 0 { frame.put(title_width - 1, 1, "↑", muted) }
@@ -107,4 +120,75 @@ fn cell_style(row: Row, choice: Size) -> Style {
     :pass => Style { color: :green, bold: true }
     :equipment(_) => Style { color: mode_colors[(choice - 1) % mode_colors.size] }
   }
+}
+
+table gauge_title(resource: Resource) -> Str {
+  :power  => "Charge %"
+  :memory => "Memory %"
+}
+
+table gauge_color(resource: Resource) -> Color {
+  :power  => :green
+  :memory => :cyan
+}
+
+fn held(resource: Resource, level: Level) -> Int {
+  match resource {
+    :power => level.charge
+    :memory => level.stored
+  }
+}
+
+// Draws how full the battery or the memory is at the end of each slot, as a number and as a bar.
+fn draw_gauge(
+  edit frame: Frame,
+  app: App,
+  columns: Columns,
+  resource: Resource,
+  top: Int,
+  bar_height: Size,
+) {
+  capacity = held(resource, app.forecast.capacity)
+  size = if resource is :power { energy_text(capacity) } else { data_text(capacity) }
+  frame.put(0, top, gauge_title(resource), Style { color: gauge_color(resource), bold: true })
+  frame.put(0, top + 1, tui.truncate("of {size}", title_width - 1), muted)
+
+  for slot in columns.slots.first..columns.slots.end {
+    outcome = app.forecast.outcomes[slot]
+    amount = held(resource, outcome.after)
+    is_short = resource.shortfall(outcome) > 0
+    style = Style { color: if is_short { :red } else { gauge_color(resource) } }
+    percent = "{gauge(amount, capacity, 100)}"
+    columns.put(edit frame, slot, top, percent, Style { ..style, underline: slot == app.slot })
+
+    filled = gauge(amount, capacity, 8 * bar_height)
+    for level in 0..bar_height {
+      block = eighths[(filled - 8 * level).clamp(0, 8)]
+      line = top + bar_height - level
+      frame.put(columns.left_of(slot), line, block.repeat(columns.width), style)
+    }
+
+    draw_loss(edit frame, resource, outcome, columns, slot, top + 1, top + bar_height)
+  }
+}
+
+// Marks the top of a bar that overflowed, and the bottom of one that ran out.
+fn draw_loss(
+  edit frame: Frame,
+  resource: Resource,
+  outcome: Outcome,
+  columns: Columns,
+  slot: Size,
+  top: Int,
+  bottom: Int,
+) {
+  alarm = Style { color: :red, bold: true, reverse: true }
+  (word, line, style) = match resource {
+    :power if outcome.energy_missing > 0 => ("FLAT", bottom, alarm)
+    :power if outcome.energy_lost > 0 => ("lost", top, Style { color: :yellow, reverse: true })
+    :memory if outcome.data_lost > 0 => ("LOST", top, alarm)
+    else => return
+  }
+
+  frame.put(columns.left_of(slot), line, fitted(word, columns.width), style)
 }

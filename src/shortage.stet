@@ -35,7 +35,7 @@ pub fn shortages_in(plan: Plan, forecast: Forecast, slot: Size) -> List<Shortage
   found
 }
 
-fn Resource.shortfall(self, outcome: Outcome) -> Int {
+pub fn Resource.shortfall(self, outcome: Outcome) -> Int {
   match self {
     :power => outcome.energy_missing
     :memory => outcome.data_lost

@@ -1,6 +1,8 @@
 import ./driver { Driver, line_of }
 import ./equipment { Equipment }
 import ./example { example_plan }
+import ./plan { Satellite }
+import ./samples { with_row }
 
 const down = "\x1b[B"
 const right = "\x1b[C"
@@ -42,4 +44,22 @@ test "any size of screen can be drawn" {
   var driver = Driver.new(size: (each(1, 13, 14, 20, 300), each(1, 2, 12, 100)))
   _ = driver.press("jjl")
   expect (driver.app.row, driver.app.slot) == (2, 1)
+}
+
+test "rows beneath follow the charge and the memory" {
+  var driver = Driver.new()
+  screen = driver.press("")
+  expect line_of(screen, "Charge %") == "Charge % 65 70 75 77 79 84 89 86 83 88 88 85 83 78 73 71"
+  expect line_of(screen, "Memory %") == "Memory % 13 13 14 50 87 87 88 45 2 3 3 4 4 4 5 5"
+  expect not screen.contains("LOST") and not screen.contains("FLAT")
+}
+
+test "slots that lose energy or data, or run out, are marked" {
+  var plan = with_row(example_plan(), 1, "0022200000000000")
+  plan.satellite = Satellite { ..plan.satellite, battery_watt_hours: 0.5, start_watt_hours: 0.5 }
+  var driver = Driver.new(plan)
+  screen = driver.press("")
+  expect line_of(screen, "of 0.5 Wh").starts_with("of 0.5 Wh {"lost".repeat(7)} ")
+  expect line_of(screen, "of 4 MB").contains("LOST".repeat(3))
+  expect screen.count("FLAT") == 3
 }
