@@ -2,6 +2,7 @@
 import ./forecast { Forecast }
 import ./grid
 import ./plan { Plan }
+import ./verdict { judge }
 
 // `row` and `slot` are the cursor's place in the grid.
 pub type App {
@@ -26,3 +27,7 @@ pub fn App.move_to(edit self, row: Int, slot: Int) {
 }
 
 pub fn App.move_by(edit self, rows: Int, slots: Int) { @move_to(@row + rows, @slot + slots) }
+
+pub fn App.move_to_shortage(edit self) {
+  if judge(@forecast.value) is :short(slot) { @move_to(@row, slot) }
+}

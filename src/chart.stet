@@ -4,7 +4,7 @@ import ./app { App }
 import ./budget { Level, Outcome }
 import ./grid { Row }
 import ./shortage { Resource }
-import ./units { clock_text, data_text, energy_text, gauge }
+import ./units { clock_text, gauge }
 
 const title_width = 13
 
@@ -149,9 +149,8 @@ fn draw_gauge(
   bar_height: Size,
 ) {
   capacity = held(resource, app.forecast.capacity)
-  size = if resource is :power { energy_text(capacity) } else { data_text(capacity) }
   frame.put(0, top, gauge_title(resource), Style { color: gauge_color(resource), bold: true })
-  frame.put(0, top + 1, tui.truncate("of {size}", title_width - 1), muted)
+  frame.put(0, top + 1, tui.truncate("of {resource.amount_text(capacity)}", title_width - 1), muted)
 
   for slot in columns.slots.first..columns.slots.end {
     outcome = app.forecast.outcomes[slot]

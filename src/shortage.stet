@@ -3,7 +3,7 @@ import ./budget { Level, Outcome }
 import ./equipment { Equipment }
 import ./forecast { Forecast, data_moved, energy_used }
 import ./plan { Plan }
-import ./units { SlotSeconds }
+import ./units { SlotSeconds, data_text, energy_text }
 
 pub type Resource = power | memory
 
@@ -39,6 +39,13 @@ pub fn Resource.shortfall(self, outcome: Outcome) -> Int {
   match self {
     :power => outcome.energy_missing
     :memory => outcome.data_lost
+  }
+}
+
+pub fn Resource.amount_text(self, amount: Int) -> Text {
+  match self {
+    :power => energy_text(amount)
+    :memory => data_text(amount)
   }
 }
 

@@ -3,6 +3,7 @@ import extra/term_ui as ui
 import extra/tui { Style }
 import ./app { App }
 import ./chart
+import ./summary
 import ./units { clock_text }
 
 const slots_per_page = 10
@@ -12,6 +13,8 @@ const slots_per_page = 10
 pub fn show(edit app: App) {
   heading(app)
   ui.canvas((edit frame) => chart.draw(edit frame, app))
+  summary.show_figures(app)
+  summary.show_verdict(app)
   movement_keys(edit app)
   if ui.is_pressed(:char('q'), help: "quit") { ui.quit() }
   ui.key_help()
@@ -36,4 +39,5 @@ fn movement_keys(edit app: App) {
   if ui.is_pressed(:page_down) { app.move_by(0, slots_per_page) }
   if ui.is_pressed(:home) { app.move_to(app.row, 0) }
   if ui.is_pressed(:end) { app.move_to(app.row, app.plan.slots.size - 1) }
+  if ui.is_pressed(:char('f')) { app.move_to_shortage() }
 }

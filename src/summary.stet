@@ -1,0 +1,90 @@
+// The figures and the verdict that are shown beneath the grid.
+import extra/term_ui as ui
+import extra/tui { Style }
+import ./app { App }
+import ./budget { Level, Outcome }
+import ./forecast { Forecast }
+import ./shortage { Shortage, shortages_in }
+import ./units { clock_text, data_text, energy_text, gauge }
+import ./verdict { judge }
+
+const contributors_shown = 3
+
+const good = Style { color: :green, bold: true }
+const bad = Style { color: :red, bold: true }
+
+pub fn show_figures(app: App) {
+  forecast = app.forecast.value
+  outcome = forecast.outcomes[app.slot]
+  line("", ["Charge", "Lost", "Missing", "Stored", "Sent", "Lost"], Style { dim: true })
+  line("Orbit start", [
+    energy_text(forecast.start.charge),
+    "",
+    "",
+    data_text(forecast.start.stored),
+    "",
+    "",
+  ])
+  line("Slot {app.slot + 1}", figures(outcome.after, [outcome]))
+  line("Whole orbit", figures(forecast.end(), forecast.outcomes))
+}
+
+// Returns the levels at the end of these slots, and the totals over them.
+fn figures(end: Level, outcomes: [Outcome]) -> List<Text> {
+  [
+    energy_text(end.charge),
+    energy_text(outcomes.sum(outcome => outcome.energy_lost)),
+    energy_text(outcomes.sum(outcome => outcome.energy_missing)),
+    data_text(end.stored),
+    data_text(outcomes.sum(outcome => outcome.sent)),
+    data_text(outcomes.sum(outcome => outcome.data_lost)),
+  ]
+}
+
+fn line(title: Str, cells: [Text], style: Style = Style {}) {
+  ui.row(style: style, () => {
+    ui.label(title, width: :fixed(13))
+    for cell in cells { ui.label(cell, width: :fill) }
+  })
+}
+
+pub fn show_verdict(app: App) {
+  forecast = app.forecast.value
+  match judge(forecast) {
+    :repeatable => {
+      ui.text("Repeatable.", style: good)
+      ui.text("There's no shortage, and the orbit ends with no less charge or free memory.")
+    }
+    :ends_worse => {
+      ui.text("Not repeatable: the orbit ends with {losses(forecast)}.", style: bad)
+      ui.text("There's no shortage in this orbit, but the next would start worse off.")
+    }
+    :short(slot) => for shortage in shortages_in(app.plan.value, forecast, slot) {
+      show_shortage(app, shortage)
+    }
+  }
+}
+
+fn losses(forecast: Forecast) -> Text {
+  drained = forecast.start.charge - forecast.end().charge
+  filled = forecast.end().stored - forecast.start.stored
+  var parts = List<Text>()
+  if drained > 0 { parts.push("{energy_text(drained)} less charge") }
+  if filled > 0 { parts.push("{data_text(filled)} less free memory") }
+  parts.join(" and ")
+}
+
+fn show_shortage(app: App, shortage: Shortage) {
+  resource = shortage.resource
+  place = "slot {shortage.slot + 1} ({clock_text(app.plan.start_of(shortage.slot))})"
+  size = resource.amount_text(shortage.amount)
+  ui.text("Not repeatable: {resource.name} first runs short in {place}, by {size}.", style: bad)
+
+  total = shortage.contributors.sum(contributor => contributor.amount)
+  largest = shortage.contributors.first_items(contributors_shown).map(contributor => {
+    percent = gauge(contributor.amount, total, 100)
+    "{contributor.name} {resource.amount_text(contributor.amount)} ({percent}%)"
+  })
+
+  ui.text("Largest users since slot {shortage.since + 1}: {largest.join(", ")}.")
+}

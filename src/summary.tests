@@ -1,0 +1,42 @@
+import ./driver { Driver, line_of }
+import ./example { example_plan }
+import ./plan { Satellite }
+import ./samples { with_row }
+
+test "the figures are for the slot at the cursor, and for the orbit" {
+  var driver = Driver.new()
+  screen = driver.press("lllllll")
+  expect line_of(screen, "Orbit start") == "Orbit start 3 Wh 500 kB"
+  expect line_of(screen, "Slot 8 ") == "Slot 8 4.3 Wh 0 Wh 0 Wh 1.796 MB 1.728 MB 0 B"
+  expect line_of(screen, "Whole") == "Whole orbit 3.54 Wh 0 Wh 0 Wh 212 kB 3.456 MB 0 B"
+  expect line_of(screen, "Repeatable") == "Repeatable."
+}
+
+test "a plan that ends worse off says by how much" {
+  plan = with_row(with_row(example_plan(), 2, "2222222222"), 3, "0000000200")
+  var driver = Driver.new(plan, (100, 24))
+  expect line_of(driver.press(""), "Not")
+    == "Not repeatable: the orbit ends with 1.04 Wh less charge and 1.44 MB less free memory."
+}
+
+test "a shortage is shown with its largest contributors, and f goes to it" {
+  var plan = example_plan()
+  plan.satellite = Satellite { ..plan.satellite, solar_watts: 0, start_watt_hours: 1 }
+  var driver = Driver.new(plan, (100, 24))
+  screen = driver.press("f")
+  expect line_of(screen, "Not")
+    == "Not repeatable: power first runs short in slot 8 (0:42:00), by 0.1 Wh."
+  expect line_of(screen, "Largest")
+    == "Largest users since slot 1: Radio 0.42 Wh (38%), Camera 0.36 Wh (33%), Computer 0.32 Wh (29%)."
+  expect driver.app.slot == 7
+}
+
+test "all that's lost is added up" {
+  var plan = with_row(example_plan(), 1, "0022200000000000")
+  plan.satellite = Satellite { ..plan.satellite, battery_watt_hours: 0.5, start_watt_hours: 0.5 }
+  var driver = Driver.new(plan)
+  screen = driver.press("")
+  expect line_of(screen, "Whole") == "Whole orbit 0 Wh 1.35 Wh 0.4 Wh 706 kB 3.456 MB 946 kB"
+  expect line_of(screen, "Not")
+    == "Not repeatable: memory first runs short in slot 5 (0:24:00), by 910 kB."
+}
