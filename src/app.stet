@@ -1,15 +1,21 @@
 // The program's state, and what each command does to it. This module knows nothing of the screen.
 import ./forecast { Forecast }
-import ./grid
+import ./grid { Row }
 import ./plan { Plan }
 import ./verdict { judge }
 
-// `row` and `slot` are the cursor's place in the grid.
+// A plan that undo or redo can bring back, with the place where it was changed.
+data Version { plan: Frozen<Plan>, row: Size, slot: Size }
+
+// `row` and `slot` are the cursor's place in the grid. `notice` is shown until the next key.
 pub type App {
   pub readonly plan: Frozen<Plan>,
   pub readonly forecast: Frozen<Forecast>,
   pub readonly row: Size = 0,
   pub readonly slot: Size = 0,
+  pub notice: Text = "",
+  past: List<Version> = [],
+  future: List<Version> = [],
 }
   // What's shown is never out of date.
   claim @forecast.value == Forecast.of(@plan.value)
@@ -30,4 +36,67 @@ pub fn App.move_by(edit self, rows: Int, slots: Int) { @move_to(@row + rows, @sl
 
 pub fn App.move_to_shortage(edit self) {
   if judge(@forecast.value) is :short(slot) { @move_to(@row, slot) }
+}
+
+pub fn App.current_row(self) -> Row { grid.row_at(@row) }
+
+fn App.version(self) -> Version { Version { plan: @plan, row: @row, slot: @slot } }
+
+fn App.switch_to(edit self, take version: Version) {
+  claim @plan == (old version).plan and @past == old @past and @future == old @future
+
+  @row = min(version.row, grid.row_count(version.plan.value) - 1)
+  @slot = min(version.slot, version.plan.slots.size - 1)
+  @forecast = Frozen.of(Forecast.of(version.plan.value))
+  @plan = version.plan
+}
+
+// Every edit goes through here, so each can be undone, and one that fails changes nothing.
+pub fn App.change_plan<E>(edit self, change: fn(edit Plan) fails E) {
+  var changed = copy @plan.value
+  change(edit changed)
+  if changed == @plan.value { return }
+  @past.push(@version())
+  @future.clear()
+  @switch_to(Version { ..@version(), plan: Frozen.of(changed) })
+}
+
+pub fn App.undo(edit self) {
+  earlier = @past.pop() else {
+    @notice = "There's nothing to undo."
+    return
+  }
+
+  @future.push(Version { ..earlier, plan: @plan })
+  @switch_to(earlier)
+}
+
+pub fn App.redo(edit self) {
+  later = @future.pop() else {
+    @notice = "There's nothing to redo."
+    return
+  }
+
+  @past.push(Version { ..later, plan: @plan })
+  @switch_to(later)
+}
+
+// Sets the cell at the cursor and moves right, so that a row can be typed in one go.
+pub fn App.type_choice(edit self, choice: Size) {
+  row = @current_row()
+  slot = @slot
+  if choice >= row.choices(@plan.value).size {
+    @notice = "{row.title(@plan.value)} has no choice {choice}."
+    return
+  }
+
+  @change_plan((edit plan) => row.choose(edit plan, slot, choice))
+  @move_by(0, 1)
+}
+
+pub fn App.next_choice(edit self) {
+  row = @current_row()
+  slot = @slot
+  choice = (row.choice_in(@plan.value, slot) + 1) % row.choices(@plan.value).size
+  @change_plan((edit plan) => row.choose(edit plan, slot, choice))
 }

@@ -1,5 +1,5 @@
 // The plan as a grid. Each row has numbered choices, of which 0 is "nothing".
-import ./plan { Plan }
+import ./plan { Plan, Slot }
 
 pub type Row = sunlight | pass | equipment(Size)
 
@@ -37,5 +37,18 @@ pub fn Row.choice_in(self, plan: Plan, slot: Size) -> Size {
     :sunlight => if plan.slots[slot].is_sunlit { 1 } else { 0 }
     :pass => if plan.slots[slot].is_pass { 1 } else { 0 }
     :equipment(at) => plan.equipment[at].schedule[slot]
+  }
+}
+
+pub fn Row.choose(self, edit plan: Plan, slot: Size, choice: Size) {
+  match self {
+    :sunlight => plan.set_slot(slot, Slot { ..plan.slots[slot], is_sunlit: choice == 1 })
+    :pass => plan.set_slot(slot, Slot { ..plan.slots[slot], is_pass: choice == 1 })
+    :equipment(at) => plan.change_equipment(
+      at,
+      (edit item) => item.set_mode_in(slot, choice),
+    ) catch _ {
+      panic("no name has changed")
+    }
   }
 }

@@ -1,6 +1,6 @@
 // What the screen shows, and what each key does.
 import extra/term_ui as ui
-import extra/tui { Style }
+import extra/tui { Run, Style }
 import ./app { App }
 import ./chart
 import ./summary
@@ -11,13 +11,20 @@ const slots_per_page = 10
 // This runs again after every key or timer, so change the state only inside a handler, such as
 // `if ui.is_pressed(…)` or `if ui.every(…)`.
 pub fn show(edit app: App) {
+  ui.intercept_keys(_ => {
+    app.notice.clear()
+    false
+  })
+
   heading(app)
   ui.canvas((edit frame) => chart.draw(edit frame, app))
+  legend(app)
   summary.show_figures(app)
   summary.show_verdict(app)
   movement_keys(edit app)
-  if ui.is_pressed(:char('q'), help: "quit") { ui.quit() }
-  ui.key_help()
+  editing_keys(edit app)
+  if ui.is_pressed(:char('q')) { ui.quit() }
+  footer(app, "0-9 set  Space next  u undo  q quit")
 }
 
 fn heading(app: App) {
@@ -28,6 +35,39 @@ fn heading(app: App) {
     ui.spacer()
     ui.label("Orbit {clock_text(app.plan.start_of(count))}, in {slots}")
   })
+}
+
+// Lists the choices for the cursor's row, with the digit that sets each.
+fn legend(app: App) {
+  row = app.current_row()
+  chosen = row.choice_in(app.plan.value, app.slot)
+  time = clock_text(app.plan.start_of(app.slot))
+  choices = row.choices(app.plan.value)
+  var runs: List<Run> = [
+    Run { text: "{row.title(app.plan.value)} at {time}: " },
+    Run { text: "{choices[chosen]}  ", style: Style { bold: true } },
+  ]
+  for digit, name in choices.first_items(10) {
+    runs.push(Run { text: "  {digit}", style: Style { color: :cyan } })
+    runs.push(Run { text: " {name}", style: Style { dim: true } })
+  }
+
+  ui.styled_text(runs, wraps: false)
+}
+
+fn footer(app: App, keys: Str) {
+  if app.notice.is_empty() { return ui.label(keys, style: Style { dim: true }) }
+  ui.text(app.notice, style: Style { color: :yellow, bold: true })
+}
+
+fn editing_keys(edit app: App) {
+  for digit, char in "0123456789".char_list() {
+    if ui.is_pressed(:char(char)) { app.type_choice(digit) }
+  }
+
+  if ui.is_pressed(:char(' ')) { app.next_choice() }
+  if ui.is_pressed(:char('u')) { app.undo() }
+  if ui.is_pressed(:char('r')) { app.redo() }
 }
 
 fn movement_keys(edit app: App) {

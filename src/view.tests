@@ -1,7 +1,7 @@
 import ./driver { Driver, line_of }
 import ./equipment { Equipment }
 import ./example { example_plan }
-import ./plan { Satellite }
+import ./plan { Satellite, Slot }
 import ./samples { with_row }
 
 const down = "\x1b[B"
@@ -63,4 +63,43 @@ test "slots that lose energy or data, or run out, are marked" {
   expect screen.count("lost") == 7
   expect line_of(screen, "of 4 MB").contains("LOST".repeat(3))
   expect screen.count("FLAT") == 3
+}
+
+test "digits fill a row, and the verdict follows" {
+  var driver = Driver.new()
+  screen = driver.press("jjj00222")
+  expect driver.app.plan.value == with_row(example_plan(), 1, "0022210000000000")
+  expect screen.contains("memory first runs short in slot 5")
+  expect line_of(screen, "Camera at") == "Camera at 0:30:00: standby 0 off 1 standby 2 photo"
+}
+
+test "sunlight and passes are marked in the same way" {
+  var driver = Driver.new()
+  _ = driver.press("0j1")
+  expect driver.app.plan.slots[0] == Slot { is_sunlit: false, is_pass: false }
+  expect driver.app.plan.slots[1] == Slot { is_sunlit: true, is_pass: true }
+}
+
+test "Space goes round a row's choices" {
+  var driver = Driver.new()
+  expect driver.press("jjj ").contains("0:00:00: standby")
+  expect driver.press(" ").contains("0:00:00: photo")
+  expect driver.press(" ").contains("0:00:00: off")
+}
+
+test "a digit that isn't a choice changes nothing, and says so until the next key" {
+  var driver = Driver.new()
+  expect driver.press("jjj3").contains("Camera has no choice 3.")
+  expect driver.app.plan.value == example_plan() and driver.app.slot == 0
+  expect not driver.press("l").contains("no choice")
+}
+
+test "undo and redo go back to the cell that changed" {
+  var driver = Driver.new()
+  _ = driver.press("jjjl2jjllu")
+  expect driver.app.plan.value == example_plan() and (driver.app.row, driver.app.slot) == (3, 1)
+  expect driver.press("u").contains("nothing to undo")
+  _ = driver.press("r")
+  expect driver.app.plan.value == with_row(example_plan(), 1, "02")
+  expect driver.press("u1r").contains("nothing to redo")
 }
