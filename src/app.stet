@@ -1,19 +1,27 @@
 // The program's state, and what each command does to it. This module knows nothing of the screen.
 import ./forecast { Forecast }
+import ./form { Form }
 import ./grid { Row }
+import ./inventory { Entry }
 import ./plan { Plan }
 import ./verdict { judge }
 
 // A plan that undo or redo can bring back, with the place where it was changed.
 data Version { plan: Frozen<Plan>, row: Size, slot: Size }
 
-// `row` and `slot` are the cursor's place in the grid. `notice` is shown until the next key.
+pub type Screen = grid | inventory
+
+// `row` and `slot` are the cursor's place in the grid, and `entry` is its place in the inventory.
+// `notice` is shown until the next key.
 pub type App {
   pub readonly plan: Frozen<Plan>,
   pub readonly forecast: Frozen<Forecast>,
   pub readonly row: Size = 0,
   pub readonly slot: Size = 0,
+  pub screen: Screen = :grid,
+  pub entry: Size = 0,
   pub notice: Text = "",
+  pub form: Form? = none,
   past: List<Version> = [],
   future: List<Version> = [],
 }
@@ -99,4 +107,18 @@ pub fn App.next_choice(edit self) {
   slot = @slot
   choice = (row.choice_in(@plan.value, slot) + 1) % row.choices(@plan.value).size
   @change_plan((edit plan) => row.choose(edit plan, slot, choice))
+}
+
+// Applies the open form and closes it. If it's refused, it stays open and says why.
+pub fn App.accept_form(edit self) {
+  var filled = @form.take() else return
+  @change_plan((edit plan) => filled.apply(edit plan)) catch refusal {
+    filled.problem = refusal.message
+    @form = filled
+  }
+}
+
+pub fn App.remove(edit self, entry: Entry) {
+  @notice = "Deleted {entry.name(@plan.value)}. Press u to undo that."
+  @change_plan((edit plan) => entry.remove(edit plan))
 }

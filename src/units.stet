@@ -3,13 +3,22 @@
 // The ranges are far above what a small satellite needs. They keep an orbit's totals, in
 // millijoules and bytes, inside an Int.
 
-pub type Watts = Decimal(3) where 0 <= it <= 10_000
-pub type WattHours = Decimal(3) where 0 <= it <= 1_000_000
-pub type KilobytesPerSecond = Decimal(3) where 0 <= it <= 1_000_000
-pub type Megabytes = Decimal(6) where 0 <= it <= 100_000_000
+pub type Power = Decimal(3)
+pub type Energy = Decimal(3)
+pub type DataRate = Decimal(3)
+pub type DataSize = Decimal(6)
+
+pub type Watts = Power where 0 <= it <= 10_000
+pub type WattHours = Energy where 0 <= it <= 1_000_000
+pub type KilobytesPerSecond = DataRate where 0 <= it <= 1_000_000
+pub type Megabytes = DataSize where 0 <= it <= 100_000_000
 pub type SlotSeconds = Int where 1 <= it <= 3600
 
 pub const millijoules_per_milliwatt_hour = 3600
+
+pub fn read_watts(text: Str) -> Watts? { Watts.of(try Power.read(text)) }
+pub fn read_watt_hours(text: Str) -> WattHours? { WattHours.of(try Energy.read(text)) }
+pub fn read_megabytes(text: Str) -> Megabytes? { Megabytes.of(try DataSize.read(text)) }
 
 // Writes a number without the zeros after its point.
 pub fn plain<D: Decimal>(number: D) -> Text { "{number.text().without_trailing_zeros()}" }

@@ -1,12 +1,13 @@
-// What the screen shows, and what each key does.
+// What's on every screen, and the keys that work on all of them.
 import extra/term_ui as ui
-import extra/tui { Run, Style }
+import extra/tui { Style }
 import ./app { App }
-import ./chart
+import ./form
+import ./form_view
+import ./grid_view
+import ./inventory_view
 import ./summary
 import ./units { clock_text }
-
-const slots_per_page = 10
 
 // This runs again after every key or timer, so change the state only inside a handler, such as
 // `if ui.is_pressed(…)` or `if ui.every(…)`.
@@ -17,14 +18,15 @@ pub fn show(edit app: App) {
   })
 
   heading(app)
-  ui.canvas((edit frame) => chart.draw(edit frame, app))
-  legend(app)
-  summary.show_figures(app)
+  match app.screen {
+    :grid => grid_view.show(edit app)
+    :inventory => inventory_view.show(edit app)
+  }
+
   summary.show_verdict(app)
-  movement_keys(edit app)
-  editing_keys(edit app)
-  if ui.is_pressed(:char('q')) { ui.quit() }
-  footer(app, "0-9 set  Space next  u undo  q quit")
+  footer(app)
+  common_keys(edit app)
+  form_view.show(edit app)
 }
 
 fn heading(app: App) {
@@ -37,47 +39,22 @@ fn heading(app: App) {
   })
 }
 
-// Lists the choices for the cursor's row, with the digit that sets each.
-fn legend(app: App) {
-  row = app.current_row()
-  chosen = row.choice_in(app.plan.value, app.slot)
-  time = clock_text(app.plan.start_of(app.slot))
-  choices = row.choices(app.plan.value)
-  var runs: List<Run> = [
-    Run { text: "{row.title(app.plan.value)} at {time}: " },
-    Run { text: "{choices[chosen]}  ", style: Style { bold: true } },
-  ]
-  for digit, name in choices.first_items(10) {
-    runs.push(Run { text: "  {digit}", style: Style { color: :cyan } })
-    runs.push(Run { text: " {name}", style: Style { dim: true } })
+fn footer(app: App) {
+  if not app.notice.is_empty() {
+    return ui.text(app.notice, style: Style { color: :yellow, bold: true })
   }
 
-  ui.styled_text(runs, wraps: false)
-}
-
-fn footer(app: App, keys: Str) {
-  if app.notice.is_empty() { return ui.label(keys, style: Style { dim: true }) }
-  ui.text(app.notice, style: Style { color: :yellow, bold: true })
-}
-
-fn editing_keys(edit app: App) {
-  for digit, char in "0123456789".char_list() {
-    if ui.is_pressed(:char(char)) { app.type_choice(digit) }
+  keys = match app.screen {
+    :grid => grid_view.keys
+    :inventory => inventory_view.keys
   }
 
-  if ui.is_pressed(:char(' ')) { app.next_choice() }
+  ui.label("{keys}  q quit", style: Style { dim: true })
+}
+
+fn common_keys(edit app: App) {
+  if ui.is_pressed(:char('o')) { app.form = form.satellite_form(app.plan.value) }
   if ui.is_pressed(:char('u')) { app.undo() }
   if ui.is_pressed(:char('r')) { app.redo() }
-}
-
-fn movement_keys(edit app: App) {
-  if ui.is_pressed(:left) or ui.is_pressed(:char('h')) { app.move_by(0, -1) }
-  if ui.is_pressed(:right) or ui.is_pressed(:char('l')) { app.move_by(0, 1) }
-  if ui.is_pressed(:up) or ui.is_pressed(:char('k')) { app.move_by(-1, 0) }
-  if ui.is_pressed(:down) or ui.is_pressed(:char('j')) { app.move_by(1, 0) }
-  if ui.is_pressed(:page_up) { app.move_by(0, -slots_per_page) }
-  if ui.is_pressed(:page_down) { app.move_by(0, slots_per_page) }
-  if ui.is_pressed(:home) { app.move_to(app.row, 0) }
-  if ui.is_pressed(:end) { app.move_to(app.row, app.plan.slots.size - 1) }
-  if ui.is_pressed(:char('f')) { app.move_to_shortage() }
+  if ui.is_pressed(:char('q')) { ui.quit() }
 }

@@ -1,0 +1,69 @@
+import ./driver { Driver, line_of }
+import ./example { example_plan }
+
+const clear = "\x15"
+const down = "\x1b[B"
+const up = "\x1b[A"
+const escape = "\x1b"
+
+// Returns why the example's satellite form is refused with this text in one field.
+fn refusal(field: Size, typed: Str) -> Text? {
+  var form = satellite_form(example_plan()), plan = example_plan()
+  form.fields[field].typed = typed
+  form.apply(edit plan) catch refused { return refused.message }
+  none
+}
+
+test "the satellite form changes the plan, in one step of undo" {
+  var driver = Driver.new()
+  screen = driver.press("o{clear}32{down}{clear}180\t{clear} 2.5 \r")
+  expect screen.contains("Orbit 1:36:00, in 32 slots of 0:03:00") and driver.app.form is none
+  expect driver.app.plan.satellite == Satellite { ..example_plan().satellite, solar_watts: 2.5 }
+  _ = driver.press("u")
+  expect driver.app.plan.value == example_plan()
+}
+
+test "a form that's accepted as it is changes nothing" {
+  var driver = Driver.new()
+  expect driver.press("o\ru").contains("nothing to undo")
+}
+
+test "a refused form stays open, and Escape leaves the plan alone" {
+  var driver = Driver.new()
+  screen = driver.press("o{clear}8{up}q\r")
+  expect screen.contains("Stored at start (MB) must be from 0") and not driver.session.has_quit()
+  expect not driver.press(escape).contains("must be")
+  expect driver.app.plan.value == example_plan()
+}
+
+test "the cursor stays in the grid when the orbit gets shorter" {
+  var driver = Driver.new()
+  expect line_of(driver.press("llllo{clear}2\r"), "Slot ").starts_with("Slot 2 ")
+}
+
+test "numbers are checked as they come in" {
+  expect refusal(each(0..7), each("", "x", "-1", "1,5", "0.0000001", "9".repeat(30))) is not none
+}
+
+test "each range ends where its message says" {
+  limits: List<(Size, Int)> = [
+    (0, 10_000),
+    (1, 3600),
+    (2, 10_000),
+    (3, 1_000_000),
+    (5, 100_000_000),
+  ]
+  (field, limit) = limits[each(0..limits.size)]
+  expect refusal(field, "{limit}") is none
+  expect refusal(field, "{limit + 1}") is some(message) and message.contains("to {limit}")
+}
+
+test "the start can't be above the capacity" {
+  expect refusal(3, "2.999") == "Charge at start (Wh) must be no more than the capacity."
+  expect refusal(6, "4.1") == "Stored at start (MB) must be no more than the capacity."
+  expect refusal(3, "3") is none and refusal(6, "4") is none
+}
+
+test "there's at least one slot, of at least a second" {
+  expect refusal(each(0, 1), "0") is not none
+}
