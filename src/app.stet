@@ -115,7 +115,21 @@ pub fn App.accept_form(edit self) {
   @change_plan((edit plan) => filled.apply(edit plan)) catch refusal {
     filled.problem = refusal.message
     @form = filled
+    return
   }
+
+  match filled.subject {
+    :new_equipment => {
+      @select(:equipment(@plan.equipment.size - 1))
+      @notice = "Press m to give it a mode."
+    }
+    :new_mode(item) => @select(:mode(item, @plan.equipment[item].modes.size - 1))
+    :satellite | :existing(_) => {}
+  }
+}
+
+fn App.select(edit self, entry: Entry) {
+  @entry = inventory.entries(@plan.value).find(entry) else panic("it has just been added")
 }
 
 pub fn App.remove(edit self, entry: Entry) {

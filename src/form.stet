@@ -1,14 +1,23 @@
 // The forms in which a user enters numbers and names, and what each does to the plan.
 import unicode
-import ./plan { Plan, Satellite, SlotCount, max_slots }
-import ./units { Megabytes, SlotSeconds, WattHours, Watts, plain }
+import ./equipment { Equipment, Mode, Name, NameTaken }
+import ./inventory { Entry }
+import ./plan { Plan, Satellite, SlotCount, TooMuchEquipment, max_equipment, max_slots }
+import ./units { KilobytesPerSecond, Megabytes, SlotSeconds, WattHours, Watts, plain }
 
-pub type Subject = satellite
+pub type Subject = satellite | new_equipment | new_mode(item: Size) | existing(Entry)
 
 pub data Field { label: Text, typed: Text }
 
-// `problem` says why the form was last refused.
-pub data Form { subject: Subject, title: Text, fields: List<Field>, problem: Text = "" }
+// `is_radio` is a checkbox, which only a form for equipment has. `problem` says why the form was
+// last refused.
+pub data Form {
+  subject: Subject,
+  title: Text,
+  fields: List<Field>,
+  is_radio: Bool? = none,
+  problem: Text = "",
+}
 
 pub data Refusal { message: Text }
 
@@ -29,11 +38,92 @@ pub fn satellite_form(plan: Plan) -> Form {
   }
 }
 
+pub fn new_equipment_form() -> Form {
+  Form {
+    subject: :new_equipment,
+    title: "New equipment",
+    fields: [Field { label: "Name", typed: "" }],
+    is_radio: false,
+  }
+}
+
+pub fn new_mode_form(plan: Plan, item: Size) -> Form {
+  owner = plan.equipment[item].value
+  Form {
+    subject: :new_mode(item),
+    title: "New mode for {owner.name}",
+    fields: mode_fields(owner, "", "", "0"),
+  }
+}
+
+pub fn form_for(plan: Plan, entry: Entry) -> Form {
+  owner = plan.equipment[entry.owner()].value
+  match entry {
+    :equipment(_) => Form {
+      subject: :existing(entry),
+      title: "Equipment",
+      fields: [Field { label: "Name", typed: owner.name }],
+      is_radio: owner.is_radio,
+    }
+    :mode(_, at) => {
+      mode = owner.modes[at]
+      Form {
+        subject: :existing(entry),
+        title: "Mode of {owner.name}",
+        fields: mode_fields(owner, mode.name, plain(mode.watts), plain(mode.kilobytes_per_second)),
+      }
+    }
+  }
+}
+
+fn mode_fields(owner: Equipment, name: Str, watts: Str, rate: Str) -> List<Field> {
+  [
+    Field { label: "Name", typed: name },
+    Field { label: "Power (W)", typed: watts },
+    Field {
+      label: if owner.is_radio { "Data sent (kB/s)" } else { "Data recorded (kB/s)" },
+      typed: rate,
+    },
+  ]
+}
+
 // Makes the change that the form describes, or fails with a Refusal.
 pub fn Form.apply(self, edit plan: Plan) {
+  @change(edit plan) catch e {
+    fail match e {
+      Refusal(refusal) => refusal
+      NameTaken(taken) => Refusal { message: "The name {taken.name} is already in use." }
+      TooMuchEquipment(_) => Refusal {
+        message: "A plan has room for {max_equipment} pieces of equipment.",
+      }
+    }
+  }
+}
+
+fn Form.change(self, edit plan: Plan) {
+  is_radio = @is_radio == true
   match @subject {
     :satellite => apply_satellite(@fields, edit plan)
+    :new_equipment =>
+      plan.add_equipment(Equipment.new(@fields[0].name(), is_radio, plan.slots.size))
+    :existing(:equipment(item)) => {
+      name = @fields[0].name()
+      plan.change_equipment(item, (edit owner) => (owner.name, owner.is_radio) = (name, is_radio))
+    }
+    :new_mode(item) => {
+      mode = read_mode(@fields)
+      plan.change_equipment(item, (edit owner) => owner.add_mode(mode))
+    }
+    :existing(:mode(item, at)) => {
+      mode = read_mode(@fields)
+      plan.change_equipment(item, (edit owner) => owner.replace_mode(at, mode))
+    }
   }
+}
+
+fn read_mode(fields: [Field]) -> Mode {
+  [name, power, rate] = fields else panic("it has three fields")
+  Mode { name: name.name(), watts: power.watts(), kilobytes_per_second: rate.data_rate() }
 }
 
 fn apply_satellite(fields: [Field], edit plan: Plan) {
@@ -63,6 +153,10 @@ fn Field.needs(self, what: Str) -> Refusal { Refusal { message: "{@label} must b
 
 fn Field.text(self) -> Str { unicode.trim(@typed) }
 
+fn Field.name(self) -> Name {
+  Name.of(@text()) else fail @needs("a line of printable text")
+}
+
 fn Field.slot_count(self) -> SlotCount {
   if @text().to_int() is some(number) and SlotCount.of(number) is some(count) { return count }
   fail @needs("a whole number from 1 to {max_slots}")
@@ -83,4 +177,8 @@ fn Field.watt_hours(self) -> WattHours {
 
 fn Field.megabytes(self) -> Megabytes {
   units.read_megabytes(@text()) else fail @needs("from 0 to 100000000, with up to 6 decimals")
+}
+
+fn Field.data_rate(self) -> KilobytesPerSecond {
+  units.read_data_rate(@text()) else fail @needs("from 0 to 1000000, with up to 3 decimals")
 }

@@ -67,3 +67,36 @@ test "the start can't be above the capacity" {
 test "there's at least one slot, of at least a second" {
   expect refusal(each(0, 1), "0") is not none
 }
+
+test "new equipment gets a mode, which can then be put in the grid" {
+  var driver = Driver.new()
+  _ = driver.press("eaGPS\rmfix\t0.25\t{clear}0.1\r{escape}jjjjjj1")
+  gps = driver.app.plan.equipment[4]
+  expect gps.name == "GPS" and not gps.is_radio
+  expect gps.mode_in(0) == Mode { name: "fix", watts: 0.25, kilobytes_per_second: 0.1 }
+}
+
+test "the checkbox makes equipment a radio" {
+  var driver = Driver.new()
+  expect driver.press("eaS band{down} \rm").contains("Data sent (kB/s)")
+  expect driver.app.plan.equipment[4].is_radio
+}
+
+test "equipment can be renamed, and stop being a radio" {
+  var driver = Driver.new()
+  screen = driver.press("ejjjjjjjj\r 2{down} \r")
+  expect driver.app.plan.equipment[3].name == "Radio 2" and screen.contains("records 4.8 kB/s")
+}
+
+test "changing a mode changes the verdict" {
+  var driver = Driver.new()
+  expect driver.press("ej\r\t{clear}9\r").contains("power first runs short in slot 5")
+}
+
+test "a name has to be there, and be new" {
+  var driver = Driver.new()
+  expect driver.press("ea \r").contains("Name must be a line of printable text.")
+  expect driver.press("Camera \r").contains("The name Camera is already in use.")
+  expect driver.press("{escape}moff\t1\r").contains("The name off is already in use.")
+  expect driver.app.plan.value == example_plan()
+}

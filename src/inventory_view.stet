@@ -2,11 +2,12 @@
 import extra/term_ui as ui
 import extra/tui { Style }
 import ./app { App }
+import ./form
 import ./inventory { Entry }
 import ./plan { Plan }
 import ./units { plain }
 
-pub const keys = "↑↓ select  d delete  u undo  Esc grid"
+pub const keys = "Enter edit  a add equipment  m add mode  d delete  u undo  Esc grid"
 
 const columns = [
   ui.TableColumn { title: "Equipment and modes" },
@@ -26,8 +27,14 @@ pub fn show(edit app: App) {
   if ui.is_pressed(:char('k')) { app.entry = max(app.entry - 1, 0) }
   if ui.is_pressed(:char('j')) and app.entry + 1 < entries.size { app.entry += 1 }
   if ui.is_pressed(:escape) or ui.is_pressed(:char('e')) { app.screen = :grid }
+  if ui.is_pressed(:char('a')) { app.form = form.new_equipment_form() }
 
   selected = entries.get(app.entry) else return
+  if ui.is_pressed(:enter) { app.form = form.form_for(app.plan.value, selected) }
+  if ui.is_pressed(:char('m')) {
+    app.form = form.new_mode_form(app.plan.value, selected.owner())
+  }
+
   if ui.is_pressed(:char('d')) { app.remove(selected) }
 }
 

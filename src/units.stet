@@ -20,6 +20,10 @@ pub fn read_watts(text: Str) -> Watts? { Watts.of(try Power.read(text)) }
 pub fn read_watt_hours(text: Str) -> WattHours? { WattHours.of(try Energy.read(text)) }
 pub fn read_megabytes(text: Str) -> Megabytes? { Megabytes.of(try DataSize.read(text)) }
 
+pub fn read_data_rate(text: Str) -> KilobytesPerSecond? {
+  KilobytesPerSecond.of(try DataRate.read(text))
+}
+
 // Writes a number without the zeros after its point.
 pub fn plain<D: Decimal>(number: D) -> Text { "{number.text().without_trailing_zeros()}" }
 

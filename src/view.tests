@@ -1,0 +1,27 @@
+import ./driver { Driver }
+import ./example { example_plan }
+
+// Each is a key, or enough keys to fill in a form.
+const moves: [Str] = [
+  "h", "j", "jjj", "k", "l", "\x1b[F", "f", "0", "1", "2", "3", " ", "u", "r", "e", "d", "\r", "\t",
+  "\x1b", "\x15", "o", "o\x153\r", "o\x1540\r", "aGPS\r", "a望遠鏡\t \r", "mfast\t90\t\x1599\r",
+]
+
+test "whatever is typed, undo leads back to the start and redo to the end" (choices: List<u8>) {
+  var driver = Driver.new()
+  for choice in choices.first_items(30) { _ = driver.press(moves[choice % moves.size]) }
+  _ = driver.press("\x1b")
+
+  edit app = driver.app
+  last = copy app.plan.value
+  var undone = 0
+  loop {
+    app.undo()
+    if app.notice == "There's nothing to undo." { break }
+    undone += 1
+  }
+
+  expect app.plan.value == example_plan()
+  for _ in 0..undone { app.redo() }
+  expect app.plan.value == last
+}
