@@ -12,15 +12,16 @@ data Version { plan: Frozen<Plan>, row: Size, slot: Size }
 pub type Screen = grid | inventory
 
 // `row` and `slot` are the cursor's place in the grid, and `entry` is its place in the inventory.
-// `notice` is shown until the next key.
 pub type App {
   pub readonly plan: Frozen<Plan>,
   pub readonly forecast: Frozen<Forecast>,
+  pub readonly revision: Int = 0,  // counts the changes to the plan
   pub readonly row: Size = 0,
   pub readonly slot: Size = 0,
   pub screen: Screen = :grid,
   pub entry: Size = 0,
-  pub notice: Text = "",
+  pub notice: Text = "",   // shown until the next key
+  pub warning: Text = "",  // shown until its cause is gone
   pub form: Form? = none,
   past: List<Version> = [],
   future: List<Version> = [],
@@ -57,6 +58,7 @@ fn App.switch_to(edit self, take version: Version) {
   @slot = min(version.slot, version.plan.slots.size - 1)
   @forecast = Frozen.of(Forecast.of(version.plan.value))
   @plan = version.plan
+  @revision += 1
 }
 
 // Every edit goes through here, so each can be undone, and one that fails changes nothing.

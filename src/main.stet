@@ -1,44 +1,125 @@
-// orbit
+// orbit PLAN
 //
-// Shows whether a small satellite can repeat a plan for its orbit.
+// Shows whether a small satellite can repeat a plan for its orbit. The plan is saved in the file
+// PLAN as it changes.
 import cli
 import io
+import json
 import screen_io { ScreenIo }
 import terminal
 import extra/term_ui as ui
 import ./app { App }
 import ./example { example_plan }
+import ./plan_file { PlanFile }
 import ./view
 
 // Plans a small satellite's power and data over one orbit.
-data Options is cli.Cli {}
+data Options {
+  plan: cli.File,  // where the plan is kept. A new one starts as an example
+}
+
+Options is cli.Cli { plan as "PLAN" }
 
 // How long the program has to finish after a signal such as SIGTERM.
 const time_to_stop = 5s
+const save_interval = 500ms
+
+type Failure { message: LogLine }
+
+// `saved_revision` is the app's revision that the file holds.
+type State { app: App, file: Frozen<PlanFile>, saved_revision: Int = 0, has_conflict: Bool = false }
+
+// Creates the file if it's missing, so that a mistake in its path shows before any work is done.
+fn open(path: Path) -> State {
+  var (file, saved) = PlanFile.open(path) catch e {
+    fail match e {
+      io.Error(reason) => Failure { message: "can't read the plan: {reason}" }
+      json.Error(reason) => Failure { message: "that file doesn't hold a valid plan: {reason}" }
+    }
+  }
+
+  app = App.new(saved else example_plan())
+  if saved is none {
+    file.save(path, app.plan.value) catch e {
+      fail Failure { message: "can't create the plan: {e}" }
+    }
+  }
+
+  State { app, file: Frozen.of(file) }
+}
+
+fn State.is_saved(self) -> Bool { @saved_revision == @app.revision }
+
+fn State.save(edit self, path: Path) {
+  var file = copy @file.value
+  file.save(path, @app.plan.value)
+  @file = Frozen.of(file)
+  @saved_revision = @app.revision
+}
+
+// After a failure, the warning stays up and the save is tried again.
+fn autosave(path: Path, edit state: State) {
+  if state.is_saved() { return }
+  overwrites = state.has_conflict and ui.is_pressed(:char('w'))
+  if not (ui.every("save", save_interval) or overwrites) { return }
+
+  (state.has_conflict, state.app.warning) = (false, "")
+  {
+    if overwrites { state.file = Frozen.of(PlanFile.as_it_is(path)) }
+    state.save(path)
+  } catch e {
+    state.has_conflict = e.reason is :changed
+    state.app.warning = if state.has_conflict {
+      "Not saved: something else has changed the file. Press w to overwrite it."
+    } else {
+      "Not saved: {e.unquoted()}"
+    }
+  }
+}
 
 // Takes over the terminal, runs the view until it ends, and then puts the terminal back.
-fn run_on_screen(edit app: App) -> ui.Ending {
+fn run_on_screen(path: Path, edit state: State) -> ui.Ending {
+  options = ui.Options { uses_mouse: false, uses_alt: false }
   (ending, received) = terminal.full_screen(time_to_stop, screen => with ScreenIo = screen.io() {
-    ui.run(
-      edit app,
-      ui.Options { uses_mouse: false, uses_alt: false },
-      (edit draft, edit provider) => with ui.View = edit provider { view.show(edit draft) },
-    )
-  })
+    ui.run(edit state, options, (edit draft, edit provider) => with ui.View = edit provider {
+      view.show(edit draft.app)
+      autosave(path, edit draft)
+    })
+  }) catch e {
+    fail Failure { message: "can't use the terminal: {e}" }
+  }
 
   // If a signal stopped the program, it exits by that signal once main has returned.
   if received is some(signal) { Signals.exit_with_signal(signal) }
   ending
 }
 
-fn main() -> u8 {
-  _ = cli.read<Options>("orbit") catch e { return cli.report(e) }
-  var app = App.new(example_plan())
-  ending = run_on_screen(edit app) catch e {
-    return io.report(1, "orbit: can't use the terminal: {e}")
+// However the program ends, the plan is either saved or printed.
+fn save_at_exit(path: Path, edit state: State) {
+  if state.is_saved() { return }
+  state.save(path) catch e {
+    Console.print(json.encode(state.app.plan.value))
+    fail Failure { message: "can't save the plan, so it's printed above: {e}" }
+  }
+}
+
+fn run(path: Path) -> ui.Ending {
+  var state = open(path)
+  ending = run_on_screen(path, edit state) catch failure {
+    save_at_exit(path, edit state)
+    fail failure
   }
 
-  // Save the user's work however it ended, but act on what they chose only after a quit.
+  save_at_exit(path, edit state)
+  ending
+}
+
+fn main() -> u8 {
+  options = cli.read<Options>("orbit") catch e { return cli.report(e) }
+  ending = run(options.plan.path()) catch failure {
+    return io.report(1, "orbit: {failure.message}")
+  }
+
   match ending {
     :quit => 0
     :interrupted => 130  // as a shell reports Ctrl-C

@@ -1,38 +1,135 @@
-// These tests run the real main on a fake terminal. Time is simulated, so waiting takes no time.
-import sockets { FakeSignals }
-import system { FakeEnv, FakeLog, FakeStdin, FakeStdout }
-import unix { FakeTerminal }
+// These tests run the real main on a simulated machine, where waiting takes no time.
+import extra/tui
+import server/scenarios {
+  HostProcess, becomes_true, read_file, run_command, set_disk_fault, start_command, wait,
+  write_file,
+}
+import ./plan { Plan }
+import ./samples { with_row }
 
-with Env = FakeEnv.new(),
-  Log = FakeLog.new(),
-  Signals = FakeSignals.new(),
-  Stdin = FakeStdin { input: [], stays_open: true },
-  Stdout, Console = FakeStdout.new(),
-  Terminal = FakeTerminal.new()
-
-test "q quits, and the terminal is put back" {
-  // If the q were lost, the program would rightly keep running.
-  run_as_written()
-  Stdin.after(1s, "l")
-  Stdin.after(2s, "q")
-  expect main() == 0 and Terminal.mode is :normal
-  expect Stdout.out.contains("Sunlight")
+fn screen(program: HostProcess) -> Text {
+  var pane = tui.Pane.new(80, 24, 0)
+  _ = pane.push(program.terminal_output().bytes)
+  pane.frame(0).text()
 }
 
-test "Ctrl-C isn't a success" {
-  run_as_written()
-  Stdin.after(1s, "\x03")
-  expect main() == 130
+// Types the keys, and waits for the screen to show the text.
+fn press(program: HostProcess, keys: Str, expected: Str) {
+  program.type_text(keys)
+  expect becomes_true(2s, () => screen(program).contains(expected))
 }
 
-test "the terminal is put back after SIGTERM" {
-  run_as_written()  // If the signal were lost, the program would rightly keep running.
-  Signals.after(1s, :term)
-  _ = main()
-  expect Terminal.mode is :normal and Signals.exit_signal == :term
+fn start(arguments: Str = "plan.json") -> HostProcess {
+  program = start_command(arguments, has_terminal: true)
+  press(program, "", "Sunlight")
+  program
 }
 
-test "it says so if there's no terminal" {
-  Terminal.attached = false
-  expect main() == 1 and Log.lines.any(line => line.contains("can't use the terminal"))
+fn quit(program: HostProcess) -> Int? {
+  program.type_text("q")
+  program.wait_for_exit(5s)
+}
+
+fn saved_plan() -> Plan? { json.try_decode<Plan>(try read_file("plan.json")) }
+
+// The example, after the keys "jjj2".
+fn edited_plan() -> Plan { with_row(example_plan(), 1, "2") }
+
+test "a new file starts as the example, and edits are there the next time" with scenarios {
+  scenarios.run(main, autostart: false, () => {
+    first = start()
+    expect saved_plan() == example_plan()
+    first.type_text("jjj2")
+    expect quit(first) == 0 and saved_plan() == edited_plan()
+    press(start(), "jjj", "Camera at 0:00:00: photo")
+  })
+}
+
+test "an edit is saved within a second, with no need to quit" with scenarios {
+  scenarios.run(main, autostart: false, () => {
+    program = start()
+    program.type_text("jjj2")
+    wait(1s)
+    scenarios.power_loss()
+    expect saved_plan() == edited_plan()
+  })
+}
+
+test "the last edit is saved after Ctrl-C" with scenarios {
+  scenarios.run(main, autostart: false, () => {
+    program = start()
+    program.type_text("jjj2\x03")
+    expect program.wait_for_exit(5s) == 130 and saved_plan() == edited_plan()
+  })
+}
+
+test "the last edit is saved after a signal, and the terminal is put back" with scenarios {
+  scenarios.run(main, autostart: false, () => {
+    program = start()
+    press(program, "jjj2", "Camera at 0:06:00")
+    program.signal(each(:term, :hup))
+    expect program.wait_for_exit(5s) is not none and saved_plan() == edited_plan()
+    expect not screen(program).contains("Sunlight")
+  })
+}
+
+test "a file that isn't a plan is left alone" with scenarios {
+  scenarios.run(main, autostart: false, () => {
+    write_file("plan.json", "shopping list")
+    ended = run_command("plan.json", has_terminal: true)
+    expect ended.exit_code == 1 and read_file("plan.json") == "shopping list"
+  })
+}
+
+test "it says so if there's no terminal, or no folder for the plan" with scenarios {
+  scenarios.run(main, autostart: false, () => {
+    expect run_command("plan.json").stderr.contains("can't use the terminal")
+    expect run_command("missing/plan.json").stderr.contains("can't create the plan")
+  })
+}
+
+test "a save that fails is reported, and tried again" with scenarios {
+  scenarios.run(main, autostart: false, () => {
+    program = start()
+    set_disk_fault(:full)
+    press(program, "jjj2", "Not saved")
+    expect saved_plan() == example_plan()
+    set_disk_fault(:ok)
+    wait(1s)
+    expect saved_plan() == edited_plan() and not screen(program).contains("Not saved")
+  })
+}
+
+test "of two people who edit one plan at once, neither loses work unasked" with scenarios {
+  scenarios.run(main, autostart: false, () => {
+    programs = [start(), start()]
+    plans = [edited_plan(), with_row(example_plan(), 1, "1")]
+    programs[0].type_text("jjj2")
+    programs[1].type_text("jjj1")
+    wait(2s)
+    loser = if saved_plan() == plans[0] { 1 } else { 0 }
+    expect saved_plan() == plans[1 - loser]
+    press(programs[loser], "", "something else has changed the file")
+
+    if each(true, false) {
+      programs[loser].type_text("w")
+      expect quit(programs[loser]) == 0 and saved_plan() == plans[loser]
+    } else {
+      expect quit(programs[loser]) == 1 and saved_plan() == plans[1 - loser]
+      expect programs[loser].terminal_output().contains(json.encode(plans[loser]))
+    }
+  })
+}
+
+test "a crash or a failing disk leaves the old plan or the new one" with scenarios {
+  scenarios.run(main, autostart: false, () => {
+    expect quit(start()) == 0
+    program = start()
+    simulate(() => {
+      program.type_text("jjj2")
+      wait(1s)
+    })
+
+    expect saved_plan() == example_plan() or saved_plan() == edited_plan()
+  })
 }

@@ -40,6 +40,10 @@ fn heading(app: App) {
 }
 
 fn footer(app: App) {
+  if not app.warning.is_empty() {
+    ui.text(app.warning, style: Style { color: :red, reverse: true })
+  }
+
   if not app.notice.is_empty() {
     return ui.text(app.notice, style: Style { color: :yellow, bold: true })
   }
