@@ -6,7 +6,7 @@ import ./chart
 import ./summary
 import ./units { clock_text }
 
-pub const keys = "0-9 set  Space next  e equipment  o orbit  u undo"
+pub const keys = "0-9 set  Space next  e equipment  o orbit  x export  u undo"
 
 const slots_per_page = 10
 

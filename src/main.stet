@@ -1,4 +1,4 @@
-// orbit PLAN
+// orbit PLAN [--timeline FILE]
 //
 // Shows whether a small satellite can repeat a plan for its orbit. The plan is saved in the file
 // PLAN as it changes.
@@ -11,14 +11,17 @@ import extra/term_ui as ui
 import ./app { App }
 import ./example { example_plan }
 import ./plan_file { PlanFile }
+import ./timeline
+import ./verdict { judge }
 import ./view
 
 // Plans a small satellite's power and data over one orbit.
 data Options {
-  plan: cli.File,  // where the plan is kept. A new one starts as an example
+  plan: cli.File,       // where the plan is kept. A new one starts as an example
+  timeline: cli.File?,  // where the key x exports the timeline (default: timeline.csv)
 }
 
-Options is cli.Cli { plan as "PLAN" }
+Options is cli.Cli { plan as "PLAN", timeline as "--timeline FILE" }
 
 // How long the program has to finish after a signal such as SIGTERM.
 const time_to_stop = 5s
@@ -77,12 +80,28 @@ fn autosave(path: Path, edit state: State) {
   }
 }
 
+fn export_timeline(path: Path, edit app: App) {
+  timeline.export(app.plan.value, path) catch e {
+    app.notice = match e {
+      io.Error(reason) => "Not exported: {reason.unquoted()}"
+      timeline.NotATimeline(_) =>
+        "Not exported: {path.display()} holds something other than a timeline."
+    }
+
+    return
+  }
+
+  app.notice = "Exported the timeline to {path.display()}."
+  if judge(app.forecast.value) is not :repeatable { app.notice.add(" This plan isn't repeatable.") }
+}
+
 // Takes over the terminal, runs the view until it ends, and then puts the terminal back.
-fn run_on_screen(path: Path, edit state: State) -> ui.Ending {
+fn run_on_screen(path: Path, timeline_path: Path, edit state: State) -> ui.Ending {
   options = ui.Options { uses_mouse: false, uses_alt: false }
   (ending, received) = terminal.full_screen(time_to_stop, screen => with ScreenIo = screen.io() {
     ui.run(edit state, options, (edit draft, edit provider) => with ui.View = edit provider {
       view.show(edit draft.app)
+      if ui.is_pressed(:char('x')) { export_timeline(timeline_path, edit draft.app) }
       autosave(path, edit draft)
     })
   }) catch e {
@@ -103,9 +122,9 @@ fn save_at_exit(path: Path, edit state: State) {
   }
 }
 
-fn run(path: Path) -> ui.Ending {
+fn run(path: Path, timeline_path: Path) -> ui.Ending {
   var state = open(path)
-  ending = run_on_screen(path, edit state) catch failure {
+  ending = run_on_screen(path, timeline_path, edit state) catch failure {
     save_at_exit(path, edit state)
     fail failure
   }
@@ -116,7 +135,8 @@ fn run(path: Path) -> ui.Ending {
 
 fn main() -> u8 {
   options = cli.read<Options>("orbit") catch e { return cli.report(e) }
-  ending = run(options.plan.path()) catch failure {
+  timeline_path: Path = if options.timeline is some(file) { file.path() } else { "timeline.csv" }
+  ending = run(options.plan.path(), timeline_path) catch failure {
     return io.report(1, "orbit: {failure.message}")
   }
 

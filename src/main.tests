@@ -133,3 +133,28 @@ test "a crash or a failing disk leaves the old plan or the new one" with scenari
     expect saved_plan() == example_plan() or saved_plan() == edited_plan()
   })
 }
+
+test "x exports the timeline, and again after an edit" with scenarios {
+  scenarios.run(main, autostart: false, () => {
+    program = start()
+    press(program, "x", "Exported the timeline to timeline.csv.")
+    expect scenarios.holds(read_file("timeline.csv"), "0,0:00:00,Camera,off,0,0")
+    press(program, "jjj2x", "This plan isn't repeatable.")
+    expect scenarios.holds(read_file("timeline.csv"), "0,0:00:00,Camera,photo,1.5,4")
+  })
+}
+
+test "the timeline can go in another file, or say why it can't" with scenarios {
+  scenarios.run(main, autostart: false, () => {
+    press(start("plan.json --timeline modes.csv"), "x", "Exported the timeline to modes.csv.")
+    expect read_file("modes.csv") is not none and read_file("timeline.csv") is none
+    press(start("plan.json --timeline missing/modes.csv"), "x", "Not exported: missing/modes.csv")
+  })
+}
+
+test "the timeline never replaces the plan" with scenarios {
+  scenarios.run(main, autostart: false, () => {
+    press(start("plan.json --timeline plan.json"), "x", "holds something other than a timeline")
+    expect saved_plan() == example_plan()
+  })
+}

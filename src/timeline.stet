@@ -1,5 +1,6 @@
 // The mode changes of a plan, in the order that they happen.
 import csv
+import file_changes
 import ./plan { Plan }
 import ./units { clock_text, plain }
 
@@ -44,9 +45,13 @@ pub fn changes(plan: Plan) -> List<Change> {
   found
 }
 
-pub fn to_csv(plan: Plan) -> Text {
+const columns: List<Text> = [
+  "seconds", "time", "equipment", "mode", "watts", "kilobytes_per_second",
+]
+
+fn to_csv(plan: Plan) -> Text {
   var out = csv.Writer.for_people(',')
-  out.write_row(["seconds", "time", "equipment", "mode", "watts", "kilobytes_per_second"])
+  out.write_row(columns)
   for change in changes(plan) {
     seconds = plan.start_of(change.slot)
     item = plan.equipment[change.row]
@@ -62,4 +67,18 @@ pub fn to_csv(plan: Plan) -> Text {
   }
 
   out.take_text()
+}
+
+pub data NotATimeline {}
+
+// Replaces an earlier timeline but no other file, so a slip in the path can't destroy the plan.
+pub fn export(plan: Plan, path: Path) {
+  existing = file_changes.snapshot(path)
+  if existing.bytes is some(bytes)
+      and not bytes.is_empty()
+      and not bytes.starts_with(columns.join(",")) {
+    fail NotATimeline {}
+  }
+
+  existing.replace_if_unchanged(path, to_csv(plan))
 }
