@@ -33,9 +33,12 @@ data Columns { slots: Span, width: Size }
 
 fn Columns.left_of(self, slot: Size) -> Int { title_width + (slot - @slots.first) * @width }
 
-// Fills a slot's cell with the text, and leaves a gap before the next cell.
+// A narrow cell has no room for a word or a percentage.
+fn Columns.is_narrow(self) -> Bool { @width < min_cell_width }
+
+// Fills a slot's cell with the text, and leaves a gap before the next cell if there's room.
 fn Columns.put(self, edit frame: Frame, slot: Size, line: Int, text: Str, style: Style) {
-  frame.put(@left_of(slot), line, fitted(text, @width - 1), style)
+  frame.put(@left_of(slot), line, fitted(text, max(@width - 1, 1)), style)
 }
 
 // Cuts or pads the text to this many columns. A cell is too narrow to spend one on an ellipsis.
@@ -52,7 +55,8 @@ fn fitted(text: Str, width: Size) -> Text {
 pub fn draw(edit frame: Frame, app: App) {
   slot_count = app.plan.slots.size
   room = frame.columns - title_width
-  width = (room / slot_count).clamp(min_cell_width, max_cell_width)
+  width =
+    (room / slot_count).clamp(if app.is_zoomed_out { 1 } else { min_cell_width }, max_cell_width)
   columns = Columns { slots: span_around(app.slot, slot_count, room / width), width }
   row_count = grid.row_count(app.plan.value)
 
@@ -102,7 +106,14 @@ fn draw_row(edit frame: Frame, app: App, columns: Columns, position: Size, line:
   choices = row.choices(app.plan.value)
   for slot in columns.slots.first..columns.slots.end {
     choice = row.choice_in(app.plan.value, slot)
-    text: Str = if choice == 0 { "·" } else { choices[choice] }
+    text: Text = if choice == 0 {
+      "·"
+    } else if columns.is_narrow() {
+      "{choice}"
+    } else {
+      choices[choice]
+    }
+
     style = if is_current and slot == app.slot {
       Style { reverse: true, bold: true }
     } else {
@@ -157,7 +168,7 @@ fn draw_gauge(
     amount = held(resource, outcome.after)
     is_short = resource.shortfall(outcome) > 0
     style = Style { color: if is_short { :red } else { gauge_color(resource) } }
-    percent = "{gauge(amount, capacity, 100)}"
+    percent = if columns.is_narrow() { "" } else { "{gauge(amount, capacity, 100)}" }
     columns.put(edit frame, slot, top, percent, Style { ..style, underline: slot == app.slot })
 
     filled = gauge(amount, capacity, 8 * bar_height)
@@ -189,5 +200,10 @@ fn draw_loss(
     else => return
   }
 
-  frame.put(columns.left_of(slot), line, fitted(word, columns.width), style)
+  frame.put(
+    columns.left_of(slot),
+    line,
+    fitted(if columns.is_narrow() { "!" } else { word }, columns.width),
+    style,
+  )
 }

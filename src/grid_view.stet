@@ -54,5 +54,6 @@ fn movement_keys(edit app: App) {
   if ui.is_pressed(:page_down) { app.move_by(0, slots_per_page) }
   if ui.is_pressed(:home) { app.move_to(app.row, 0) }
   if ui.is_pressed(:end) { app.move_to(app.row, app.plan.slots.size - 1) }
+  if ui.is_pressed(:char('z')) { app.is_zoomed_out = not app.is_zoomed_out }
   if ui.is_pressed(:char('f')) { app.move_to_shortage() }
 }

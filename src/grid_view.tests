@@ -103,3 +103,13 @@ test "undo and redo go back to the cell that changed" {
   expect driver.app.plan.value == with_row(example_plan(), 1, "02")
   expect driver.press("u1r").contains("nothing to redo")
 }
+
+test "z squeezes a long orbit onto the screen, with a digit for each mode" {
+  var plan = example_plan()
+  plan.resize(60)
+  var driver = Driver.new(plan)
+  expect driver.press("").contains("→")
+  screen = driver.press("z")
+  expect line_of(screen, "Camera") == "Camera ··1221{"·".repeat(54)}" and not screen.contains("→")
+  expect driver.press("z").contains("pho pho")
+}
