@@ -20,6 +20,7 @@ pub type App {
   pub readonly slot: Size = 0,
   pub screen: Screen = :grid,
   pub is_zoomed_out: Bool = false,
+  pub shows_help: Bool = false,
   pub entry: Size = 0,
   pub notice: Text = "",   // shown until the next key
   pub warning: Text = "",  // shown until its cause is gone

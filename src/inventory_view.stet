@@ -7,7 +7,7 @@ import ./inventory { Entry }
 import ./plan { Plan }
 import ./units { plain }
 
-pub const keys = "Enter edit  a add equipment  m add mode  d delete  u undo  Esc grid"
+pub const keys = "Enter edit  a add equipment  m add mode  d delete  Esc grid"
 
 const columns = [
   ui.TableColumn { title: "Equipment and modes" },

@@ -5,6 +5,7 @@ import ./app { App }
 import ./form
 import ./form_view
 import ./grid_view
+import ./help
 import ./inventory_view
 import ./summary
 import ./units { clock_text }
@@ -27,6 +28,7 @@ pub fn show(edit app: App) {
   footer(app)
   common_keys(edit app)
   form_view.show(edit app)
+  help.show(edit app.shows_help)
 }
 
 fn heading(app: App) {
@@ -53,12 +55,13 @@ fn footer(app: App) {
     :inventory => inventory_view.keys
   }
 
-  ui.label("{keys}  q quit", style: Style { dim: true })
+  ui.label("{keys}  ? help  q quit", style: Style { dim: true })
 }
 
 fn common_keys(edit app: App) {
   if ui.is_pressed(:char('o')) { app.form = form.satellite_form(app.plan.value) }
   if ui.is_pressed(:char('u')) { app.undo() }
   if ui.is_pressed(:char('r')) { app.redo() }
+  if ui.is_pressed(:char('?')) { app.shows_help = true }
   if ui.is_pressed(:char('q')) { ui.quit() }
 }

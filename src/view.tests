@@ -25,3 +25,15 @@ test "whatever is typed, undo leads back to the start and redo to the end" (choi
   for _ in 0..undone { app.redo() }
   expect app.plan.value == last
 }
+
+test "? lists the keys, and the grid takes none until that's closed" {
+  var driver = Driver.new()
+  expect driver.press("?0").contains("go to the first shortage")
+  expect not driver.press("\x1b").contains("go to the first shortage")
+  expect driver.app.plan.value == example_plan()
+}
+
+test "each screen's keys fit in 80 columns" {
+  var driver = Driver.new()
+  expect driver.press(each("", "e")).contains("? help  q quit")
+}
