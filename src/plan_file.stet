@@ -16,7 +16,7 @@ pub fn PlanFile.open(path: Path) -> (PlanFile, Plan?) {
 // Fails with `changed`, and writes nothing, if something else has changed the file.
 pub fn PlanFile.save(edit self, path: Path, plan: Plan) {
   bytes = "{json.pretty(json.encode(plan))}\n".into_bytes()
-  @known.replace_if_unchanged(path, bytes)
+  @known.replace_if_unchanged(path, bytes, mode: 0o666)
   @known.bytes = bytes
 }
 

@@ -42,8 +42,8 @@ fn figures(end: Level, outcomes: [Outcome]) -> List<Text> {
 }
 
 fn line(title: Str, cells: [Text], style: Style = Style {}) {
-  ui.row(style: style, () => {
-    ui.label(title, width: :fixed(13))
+  ui.row(gap: 1, style: style, () => {
+    ui.label(title, width: :fixed(12))
     for cell in cells { ui.label(cell, width: :fill) }
   })
 }

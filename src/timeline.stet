@@ -80,5 +80,5 @@ pub fn export(plan: Plan, path: Path) {
     fail NotATimeline {}
   }
 
-  existing.replace_if_unchanged(path, to_csv(plan))
+  existing.replace_if_unchanged(path, to_csv(plan), mode: 0o666)
 }

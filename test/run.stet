@@ -28,7 +28,9 @@ fn main() {
   :started(child) = exec.start("{program} plan.json", options) else panic("it didn't start")
   terminal = Exec.stream(child, :input) else panic("it has no terminal")
   var screen = tui.Pane.new(80, 24, 0)
-  wait_for(terminal, edit screen, "Sunlight")
+  wait_for(terminal, edit screen, "Repeatable.")
+  terminal.add("jjj222".bytes)
+  wait_for(terminal, edit screen, "memory first runs short in slot 3")
   terminal.add("q".bytes)
 
   // Read to the end, since it can't end while the terminal's buffer is full.
