@@ -76,6 +76,16 @@ spec fn has_radio_on(plan: Plan, slot: Int) -> Bool {
   any item in plan.equipment { item.is_radio and (item.schedule.get(slot) else off) != off }
 }
 
+spec fn milliwatts(item: Equipment, slot: Int) -> Int {
+  mode = item.schedule.get(slot) else return 0
+  item.modes[mode].watts.units
+}
+
+spec fn bytes_per_second(item: Equipment, slot: Int) -> Int {
+  mode = item.schedule.get(slot) else return 0
+  item.modes[mode].kilobytes_per_second.units
+}
+
 // Returns the millijoules that this equipment uses in a slot.
 pub fn energy_used(item: Equipment, slot: Size, seconds: SlotSeconds) -> Amount {
   require slot < item.schedule.size
@@ -92,6 +102,27 @@ pub fn data_moved(item: Equipment, slot: Size, seconds: SlotSeconds) -> Amount {
 
 fn flow_in(plan: Plan, slot: Size) -> Flow {
   require slot < plan.slots.size
+  claim result.harvested
+    == if plan.slots[slot].is_sunlit {
+      plan.satellite.solar_watts.units * plan.slot_seconds
+    } else {
+      0
+    }
+
+  claim result.used == plan.equipment.sum(item => milliwatts(item.value, slot) * plan.slot_seconds)
+  claim result.recorded == plan.equipment.sum(item => if item.is_radio {
+    0
+  } else {
+    bytes_per_second(item.value, slot) * plan.slot_seconds
+  })
+
+  claim result.downlink
+    == plan.equipment.sum(item => if item.is_radio and plan.slots[slot].is_pass {
+      bytes_per_second(item.value, slot) * plan.slot_seconds
+    } else {
+      0
+    })
+
   claim if result.downlink > 0 { plan.slots[slot].is_pass and has_radio_on(plan, slot) }
 
   seconds = plan.slot_seconds

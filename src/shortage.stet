@@ -22,6 +22,12 @@ pub data Shortage {
 // Returns what falls short in this slot, which may be both power and memory.
 pub fn shortages_in(plan: Plan, forecast: Forecast, slot: Size) -> List<Shortage> {
   require slot < plan.slots.size == forecast.outcomes.size
+  claim result.is_empty() == not forecast.outcomes[slot].has_shortage()
+  claim every shortage in result {
+    every i in 1..shortage.contributors.size {
+      shortage.contributors[i - 1].amount >= shortage.contributors[i].amount
+    }
+  }
 
   var found = List<Shortage>()
   for resource in Resource.all {
