@@ -18,3 +18,28 @@
 5. The shortage that I'm shown is the first one, and its contributors come largest first.
 6. Following the exported timeline puts every piece of equipment in the mode that the grid shows.
 7. My plan isn't lost, and a file that the program can't read is left alone.
+
+## Other rules
+- All slots are the same length. Within one, everything runs at once and at a steady rate, so what
+  comes in and goes straight out needs no room in the battery or the memory.
+- The battery has no charging losses and no reserve. Reaching exactly zero isn't a shortage, and nor
+  is a memory that's exactly full.
+- A radio uses its power whether or not there's a pass or anything to send. Several radios add up.
+- If power and memory first fall short in the same slot, both are shown.
+- The three largest contributors are shown, by equipment. For memory, the data that was on board at
+  the start of the orbit counts as one.
+- A gauge shows 0% only when it's empty, and 100% only when it's full.
+- Every piece of equipment has the mode "off", which uses nothing and can't be changed. Deleting
+  another mode turns its slots off. A mode after the ninth is reached with Space.
+- Two pieces of equipment can't share a name, and nor can two modes of one piece.
+- Changing the number of slots drops them from the end, or adds dark ones with everything off.
+- The timeline starts with every piece of equipment's mode at time 0. A plan that isn't repeatable
+  can be exported, and the notice says that it isn't. An export replaces an earlier timeline or an
+  empty file, and no other file.
+- An edit is saved about half a second later, and at any exit. Undo goes back to the start of the run.
+- If a save fails, a warning stays up and it's tried again. If something else has changed the file,
+  it's overwritten only after `w`. A plan that's still unsaved at the exit is printed as JSON, and
+  the exit code is 1.
+- To keep the arithmetic exact, a plan has at most 10,000 slots of up to an hour, and 100 pieces of
+  equipment. Numbers go up to 10,000 W, 1,000,000 Wh and 1,000,000 kB/s, with three decimals, and
+  100,000,000 MB, with six.
