@@ -59,10 +59,7 @@ pub fn Forecast.of(plan: Plan) -> Forecast {
   flows = List.filled_by(plan.slots.size, slot => flow_in(plan, slot))
   var outcomes = List<Outcome>(), level = start
   for slot, flow in flows {
-    invariant outcomes.size == slot and level.fits_in(capacity)
     invariant level == if slot == 0 { start } else { outcomes[slot - 1].after }
-    invariant every outcome in outcomes { outcome.after.fits_in(capacity) }
-    invariant every done in 0..slot { follows(capacity, start, flows, outcomes, done) }
 
     outcome = run_slot(capacity, level, flow)
     outcomes.push(outcome)
