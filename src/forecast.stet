@@ -151,4 +151,9 @@ pub fn Forecast.level_before(self, slot: Size) -> Level {
   if slot == 0 { @start } else { @outcomes[slot - 1].after }
 }
 
-pub fn Forecast.end(self) -> Level { @level_before(@outcomes.size) }
+pub fn Forecast.end(self) -> Level {
+  // The verdict's claims rely on this.
+  claim if @outcomes.last() is some(last) { result == last.after }
+
+  @level_before(@outcomes.size)
+}
