@@ -29,7 +29,8 @@ None.
 - A radio uses its power whether or not there's a pass or anything to send. Several radios add up.
 - If power and memory first fall short in the same slot, both are shown.
 - The three largest contributors are shown, by equipment. For memory, the data that was on board at
-  the start of the orbit counts as one.
+  the start of the orbit counts as one. Equal ones are in the order of the grid, with that data
+  last. A percentage is a share of all the contributors, shown or not.
 - A gauge shows 0% only when it's empty, and 100% only when it's full.
 - Every piece of equipment has the mode "off", which uses nothing and can't be changed. Deleting
   another mode turns its slots off. A mode after the ninth is reached with Space.

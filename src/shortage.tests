@@ -44,6 +44,48 @@ test "data that was on board at the start counts against the memory" {
   expect ranking(shortage) == "Camera, data at start, Computer"
 }
 
+test "what was recorded before the memory was last empty isn't blamed" {
+  // The first photo has been sent by the end of the pass, and the next three don't fit.
+  expect first_shortages(with_row(example_plan(), 1, "0002000000222000")) == [
+    Shortage {
+      resource: :memory,
+      slot: 12,
+      amount: 392_000,
+      since: 9,
+      contributors: [
+        Contributor { name: "Camera", amount: 3 * 1_440_000 },
+        Contributor { name: "Computer", amount: 4 * 18_000 },
+      ],
+    },
+  ]
+}
+
+test "a memory with one byte left in it isn't empty" {
+  // By the end of the pass, 3,042,000 bytes have been recorded and 3,456,000 can be sent.
+  var plan = with_row(example_plan(), 1, "0002200000222000")
+  plan.satellite = Satellite { ..plan.satellite, start_megabytes: 0.414 }
+  expect first_shortages(plan)[0].since == 9
+  plan.satellite = Satellite { ..plan.satellite, start_megabytes: 0.414001 }
+  expect first_shortages(plan)[0].since == 0
+}
+
+test "equal contributors are in the order of the grid" {
+  // Each has used 0.4 Wh when the battery runs out. The names aren't in the alphabet's order.
+  var plan = with_row(with_row(example_plan(), 1, "000000"), 2, "22")
+  plan = with_row(plan, 3, "0000000002")
+  plan.change_equipment(0, (edit item) => item.name = "Processor")
+  plan.satellite = Satellite { ..plan.satellite, solar_watts: 0, start_watt_hours: 1 }
+  [shortage] = first_shortages(plan) else panic("one")
+  expect shortage.contributors.all(contributor => contributor.amount == 4 * watt_slot)
+  expect ranking(shortage) == "Processor, Heater, Radio"
+}
+
+test "the data at the start comes after equipment that recorded as much" {
+  var plan = with_row(example_plan(), 1, "2")
+  plan.satellite = Satellite { ..plan.satellite, memory_megabytes: 2, start_megabytes: 1.44 }
+  expect first_shortages(plan).map(ranking) == ["Camera, data at start, Computer"]
+}
+
 test "power and memory can fall short in the same slot" {
   var plan = with_row(example_plan(), 1, "2000000000000000")
   plan.satellite = Satellite {

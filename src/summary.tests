@@ -31,6 +31,40 @@ test "a shortage is shown with its largest contributors, and f goes to it" {
   expect driver.app.slot == 7
 }
 
+test "a shortage says which slot its contributors are counted from" {
+  var driver = Driver.new(with_row(example_plan(), 1, "0002000000222000"))
+  expect line_of(driver.press(""), "Largest")
+    == "Largest users since slot 10: Camera 4.32 MB (98%), Computer 72 kB (2%)."
+}
+
+test "of four contributors three are shown, with their shares of what all four used" {
+  // The fourth is the heater, with 0.08 Wh.
+  var plan = with_row(example_plan(), 2, "1")
+  plan.satellite = Satellite { ..plan.satellite, solar_watts: 0, start_watt_hours: 1 }
+  var driver = Driver.new(plan, (140, 24))
+  expect line_of(driver.press(""), "Largest")
+    == "Largest users since slot 1: Radio 0.42 Wh (36%), Camera 0.36 Wh (31%), Computer 0.32 Wh (27%)."
+}
+
+test "two shortages in one slot are both explained, on either screen" {
+  var plan = with_row(example_plan(), 1, "2")
+  plan.satellite = Satellite {
+    ..plan.satellite,
+    solar_watts: 0,
+    start_watt_hours: 0,
+    start_megabytes: 4,
+  }
+
+  var driver = Driver.new(plan)
+  expect driver.press(each("", "e")).lines()[18..23].map(line => "{line.trim()}") == [
+    "Not repeatable: power first runs short in slot 1 (0:00:00), by 0.19 Wh.",
+    "Largest users since slot 1: Camera 0.15 Wh (79%), Computer 0.04 Wh (21%).",
+    "Not repeatable: memory first runs short in slot 1 (0:00:00), by 1.458 MB.",
+    "Largest users since slot 1: data at start 4 MB (73%), Camera 1.44 MB (26%),",
+    "Computer 18 kB (1%).",
+  ]
+}
+
 test "all that's lost is added up" {
   var plan = with_row(example_plan(), 1, "0022200000000000")
   plan.satellite = Satellite { ..plan.satellite, battery_watt_hours: 0.5, start_watt_hours: 0.5 }
