@@ -1,51 +1,89 @@
 // Small plans for tests. Their numbers are close enough that the battery and the memory often fill
 // and empty.
-import ./equipment { Equipment, Mode }
+import ./equipment { Equipment, Mode, Name }
 import ./plan { Plan, Satellite, Slot }
-import ./units { KilobytesPerSecond, Megabytes, WattHours, Watts }
+import ./units { KilobytesPerSecond, Megabytes, SlotSeconds, WattHours, Watts }
 
 pub type Small = Int where 0 <= it <= 6
 pub type Choice = Int where 0 <= it <= 2
-pub data SampleSlot { is_sunlit: Bool, is_pass: Bool, modes: [Choice; 3] }
 
-// The equipment is a camera and two radios, each with two modes besides off. A unit is a watt for
-// an hour, or a kilobyte a second for an hour, and each slot is an hour long.
+// The size of a step, in milliwatts or in bytes a second. With `large`, a battery holds an exact
+// number of steps however long a slot is.
+pub table Scale | step: Int {
+  large         | 3600
+  whole         | 1000
+  uneven        | 1237
+  tiny          | 1
+}
+
+// A few steps, and a little more in the last decimal place, so that there are ties and near ties.
+pub data Rate { steps: Choice, extra: Choice }
+
+// The same for a level, where a step is what a rate of one step comes to in a slot.
+pub data Reserve { steps: Small, extra: Choice }
+
+// Each piece of equipment has two modes besides off.
+pub data SampleItem { is_radio: Bool, watts: [Rate; 2], rates: [Rate; 2] }
+pub data SampleSlot { is_sunlit: Bool, is_pass: Bool, modes: [Choice; 6] }
+
 pub data Sample {
+  seconds: SlotSeconds,
+  scale: Scale,
   solar: Small,
-  charge: Small,
-  spare_charge: Small,
-  stored: Small,
-  spare_memory: Small,
-  watts: [[Choice; 2]; 3],
-  rates: [[Choice; 2]; 3],
+  charge: Reserve,
+  spare_charge: Reserve,
+  stored: Reserve,
+  spare_memory: Reserve,
+  items: [SampleItem; 6],
+  items_left_out: Small,
   first: SampleSlot,
   rest: List<SampleSlot>,
 }
 
+// These aren't in the alphabet's order, so that it can't be taken for the grid's.
+const names: List<Name> = ["Payload", "UHF", "Camera", "S band", "Antenna", "Heater"]
+
 pub fn Sample.slots(self) -> List<SampleSlot> { [@first] + copy @rest.first_items(11) }
+
+pub fn Sample.equipment(self) -> [SampleItem] { @items[..@items.size - @items_left_out] }
+
+// Returns milliwatts, or bytes a second.
+pub fn Sample.per_second(self, rate: Rate) -> Int { rate.steps * @scale.step + rate.extra }
+
+pub fn Sample.solar_milliwatts(self) -> Int { @solar * @scale.step }
+
+pub fn Sample.milliwatt_hours(self, reserve: Reserve) -> Int {
+  reserve.steps * @scale.step * @seconds / 3600 + reserve.extra
+}
+
+pub fn Sample.bytes(self, reserve: Reserve) -> Int {
+  reserve.steps * @scale.step * @seconds + reserve.extra
+}
 
 pub fn Sample.plan(self) -> Plan {
   satellite = Satellite {
-    solar_watts: Watts(@solar),
-    battery_watt_hours: WattHours(@charge + @spare_charge),
-    start_watt_hours: WattHours(@charge),
-    memory_megabytes: Megabytes.units((@stored + @spare_memory) * 3_600_000),
-    start_megabytes: Megabytes.units(@stored * 3_600_000),
+    solar_watts: Watts.units(@solar_milliwatts()),
+    battery_watt_hours: WattHours.units(
+      @milliwatt_hours(@charge) + @milliwatt_hours(@spare_charge)
+    ),
+    start_watt_hours: WattHours.units(@milliwatt_hours(@charge)),
+    memory_megabytes: Megabytes.units(@bytes(@stored) + @bytes(@spare_memory)),
+    start_megabytes: Megabytes.units(@bytes(@stored)),
   }
 
   slots = @slots()
-  var made = Plan.new(satellite, 3600, slots.size)
+  var made = Plan.new(satellite, @seconds, slots.size)
   for at, slot in slots {
     made.set_slot(at, Slot { is_sunlit: slot.is_sunlit, is_pass: slot.is_pass })
   }
 
-  for row in 0..3 {
-    var item = Equipment.new(["Camera", "UHF", "S band"][row], row > 0, slots.size)
+  for row, drawn in @equipment() {
+    var item = Equipment.new(names[row], drawn.is_radio, slots.size)
     for mode in 0..2 {
       item.add_mode(Mode {
         name: "mode {mode + 1}",
-        watts: Watts(@watts[row][mode]),
-        kilobytes_per_second: KilobytesPerSecond(@rates[row][mode]),
+        watts: Watts.units(@per_second(drawn.watts[mode])),
+        kilobytes_per_second: KilobytesPerSecond.units(@per_second(drawn.rates[mode])),
       }) catch _ {
         panic("the names differ")
       }

@@ -33,7 +33,7 @@ test "following the exported text gives the grid" (sample: Sample) {
   lines = csv.rows(to_csv(plan), ',')
   var modes = Map<Text, Text>(), next = 1
   for slot in 0..plan.slots.size {
-    while next < lines.size and lines[next][0] == "{slot * 3600}" {
+    while next < lines.size and lines[next][0] == "{slot * sample.seconds}" {
       expect modes.get(lines[next][2]) != lines[next][3]
       modes[lines[next][2]] = lines[next][3]
       next += 1
