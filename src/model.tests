@@ -2,6 +2,7 @@
 // the program takes a slot at once, and it calls none of the program's code.
 import ./budget { Level, Outcome }
 import ./samples { Sample }
+import ./shortage { Contributor, Resource, Shortage }
 
 pub fn fly(sample: Sample) -> List<Outcome> {
   var charge = sample.milliwatt_hours(sample.charge) * 3600, stored = sample.bytes(sample.stored)
@@ -42,4 +43,57 @@ pub fn fly(sample: Sample) -> List<Outcome> {
   }
 
   flown
+}
+
+// What each piece of equipment has taken of a resource, from the slot `since` on.
+data Tally { resource: Resource, since: Size, taken: List<Contributor> }
+
+fn Tally.new(resource: Resource, since: Size) -> Tally {
+  Tally { resource, since, taken: samples.names.map(name => Contributor { name, amount: 0 }) }
+}
+
+// Picks the first of the largest, again and again.
+fn Tally.shortage(self, slot: Size, amount: Int) -> Shortage {
+  var left = copy @taken, contributors = List<Contributor>()
+  while left.any(one => one.amount > 0) {
+    var largest = 0
+    for at, one in left {
+      if one.amount > left[largest].amount { largest = at }
+    }
+
+    contributors.push(left.remove(largest))
+  }
+
+  Shortage { resource: @resource, slot, amount, since: @since, contributors }
+}
+
+// Returns each slot's shortages. It keeps tallies as it goes, where the program looks back.
+pub fn shortages(sample: Sample) -> List<List<Shortage>> {
+  battery =
+    (sample.milliwatt_hours(sample.charge) + sample.milliwatt_hours(sample.spare_charge)) * 3600
+  outcomes = fly(sample)
+  var power = Tally.new(:power, 0), memory = Tally.new(:memory, 0)
+  memory.taken.push(Contributor { name: "data at start", amount: sample.bytes(sample.stored) })
+
+  var all = List<List<Shortage>>()
+  for at, slot in sample.slots() {
+    for row, item in sample.equipment() {
+      mode = slot.modes[row]
+      if mode == 0 { continue }
+      power.taken[row].amount += sample.per_second(item.watts[mode - 1]) * sample.seconds
+      if item.is_radio { continue }
+      memory.taken[row].amount += sample.per_second(item.rates[mode - 1]) * sample.seconds
+    }
+
+    outcome = outcomes[at]
+    var found = List<Shortage>()
+    if outcome.energy_missing > 0 { found.push(power.shortage(at, outcome.energy_missing)) }
+    if outcome.data_lost > 0 { found.push(memory.shortage(at, outcome.data_lost)) }
+    all.push(found)
+
+    if outcome.after.charge == battery { power = Tally.new(:power, at + 1) }
+    if outcome.after.stored == 0 { memory = Tally.new(:memory, at + 1) }
+  }
+
+  all
 }

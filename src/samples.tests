@@ -41,7 +41,7 @@ pub data Sample {
 }
 
 // These aren't in the alphabet's order, so that it can't be taken for the grid's.
-const names: List<Name> = ["Payload", "UHF", "Camera", "S band", "Antenna", "Heater"]
+pub const names: List<Name> = ["Payload", "UHF", "Camera", "S band", "Antenna", "Heater"]
 
 pub fn Sample.slots(self) -> List<SampleSlot> { [@first] + copy @rest.first_items(11) }
 

@@ -1,4 +1,5 @@
 import ./example { example_plan }
+import ./model
 import ./plan { Satellite }
 import ./samples { Sample, with_row }
 import ./verdict { judge }
@@ -117,5 +118,13 @@ test "the contributors add up to what there was, plus the shortage" (sample: Sam
     }
 
     expect shortage.contributors.sum(one => one.amount) == available + shortage.amount
+  }
+}
+
+test "each slot's shortages match the model's" (sample: Sample) {
+  plan = sample.plan()
+  forecast = Forecast.of(plan)
+  for slot, expected in model.shortages(sample) {
+    expect shortages_in(plan, forecast, slot) == expected
   }
 }

@@ -1,7 +1,8 @@
 import ./driver { Driver, line_of }
 import ./example { example_plan }
+import ./model
 import ./plan { Satellite }
-import ./samples { with_row }
+import ./samples { Sample, with_row }
 
 test "the figures are for the slot at the cursor, and for the orbit" {
   var driver = Driver.new()
@@ -73,4 +74,43 @@ test "all that's lost is added up" {
   expect line_of(screen, "Whole") == "Whole orbit 0 Wh 1.35 Wh 0.4 Wh 706 kB 3.456 MB 946 kB"
   expect line_of(screen, "Not")
     == "Not repeatable: memory first runs short in slot 5 (0:24:00), by 910 kB."
+}
+
+test "the screen explains the model's first shortage, and no other" (sample: Sample) {
+  first = model.shortages(sample).first_where(found => not found.is_empty()) else []
+  var driver = Driver.new(sample.plan())
+  screen = driver.press("").words().list().join(" ")
+  expect screen.count("runs short") == first.size
+
+  for shortage in first {
+    resource = shortage.resource
+    total = shortage.contributors.sum(one => one.amount)
+    users = shortage.contributors.first_items(3).map(one => {
+      "{one.name} {resource.amount_text(one.amount)} ({gauge(one.amount, total, 100)}%)"
+    })
+
+    expect screen.contains(
+      "Not repeatable: {resource.name} first runs short in slot {shortage.slot + 1} "
+        + "({clock_text(shortage.slot * sample.seconds)}), "
+        + "by {resource.amount_text(shortage.amount)}. "
+        + "Largest users since slot {shortage.since + 1}: {users.join(", ")}."
+    )
+  }
+}
+
+test "the screen calls a plan repeatable just when the model does" (sample: Sample) {
+  outcomes = model.fly(sample)
+  end = outcomes[outcomes.size - 1].after
+  is_short = outcomes.any(outcome => outcome.energy_missing > 0 or outcome.data_lost > 0)
+  is_drained = end.charge < sample.milliwatt_hours(sample.charge) * 3600
+  is_filled = end.stored > sample.bytes(sample.stored)
+
+  var driver = Driver.new(sample.plan(), (120, 24))
+  screen = driver.press("")
+  expect screen.contains("Repeatable.") == not (is_short or is_drained or is_filled)
+  if not is_short and (is_drained or is_filled) {
+    reason = line_of(screen, "Not repeatable: the orbit ends")
+    expect reason.contains("less charge") == is_drained
+    expect reason.contains("less free memory") == is_filled
+  }
 }
