@@ -73,12 +73,12 @@ spec fn has_radio_on(plan: Plan, slot: Int) -> Bool {
   any item in plan.equipment { item.is_radio and (item.schedule.get(slot) else off) != off }
 }
 
-spec fn milliwatts(item: Equipment, slot: Int) -> Int {
+pub spec fn milliwatts(item: Equipment, slot: Int) -> Int {
   mode = item.schedule.get(slot) else return 0
   item.modes[mode].watts.units
 }
 
-spec fn bytes_per_second(item: Equipment, slot: Int) -> Int {
+pub spec fn bytes_per_second(item: Equipment, slot: Int) -> Int {
   mode = item.schedule.get(slot) else return 0
   item.modes[mode].kilobytes_per_second.units
 }
