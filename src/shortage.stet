@@ -1,4 +1,6 @@
 // Explains a shortage: how large it is, and what contributed to it.
+part proofs/shortage
+
 import ./budget { Level, Outcome }
 import ./equipment { Equipment }
 import ./forecast { Forecast, bytes_per_second, data_moved, energy_used, milliwatts }
