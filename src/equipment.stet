@@ -42,6 +42,7 @@ pub data NameTaken { name: Text }
 // Returns equipment that's off in every slot, and has no other mode yet.
 pub fn Equipment.new(take name: Name, is_radio: Bool, slot_count: Size) -> Equipment {
   claim result.schedule.size == slot_count
+  claim result.name == old name and result.is_radio == is_radio and result.modes.size == 1
 
   Equipment {
     name,
@@ -57,15 +58,22 @@ pub fn Equipment.mode_in(self, slot: Size) -> read Mode {
   @modes[@schedule[slot]]
 }
 
+// The two differ in nothing but their schedules.
+pub spec fn Equipment.is_like(self, other: Equipment) -> Bool {
+  @name == other.name and @is_radio == other.is_radio and @modes == other.modes
+}
+
 pub fn Equipment.set_mode_in(edit self, slot: Size, mode: Size) {
   require slot < @schedule.size, mode < @modes.size
+  claim @is_like(old self) and @schedule == (old @schedule).with_item_at(slot, mode)
 
   @schedule[slot] = mode
 }
 
 // Drops slots from the end, or adds ones in which it's off.
 pub fn Equipment.resized(self, slot_count: Size) -> Equipment {
-  claim result.schedule.size == slot_count and result.name == @name
+  claim result.schedule.size == slot_count and result.is_like(self)
+  claim every slot, mode in result.schedule { mode == (@schedule.get(slot) else off) }
 
   var schedule = copy @schedule.first_items(slot_count)
   schedule.grow_to(slot_count, off)
@@ -73,12 +81,19 @@ pub fn Equipment.resized(self, slot_count: Size) -> Equipment {
 }
 
 pub fn Equipment.add_mode(edit self, take mode: Mode) {
+  claim fails == any other in old @modes { other.name == (old mode).name }
+  claim @modes == if fails { old @modes } else { old @modes + [old mode] }
+  claim @schedule == old @schedule
+
   if @modes.any(other => other.name == mode.name) { fail NameTaken { name: mode.name } }
   @modes.push(mode)
 }
 
 pub fn Equipment.replace_mode(edit self, at: Size, take mode: Mode) {
   require off < at < @modes.size
+  claim fails == any index, other in old @modes { index != at and other.name == (old mode).name }
+  claim @modes == if fails { old @modes } else { (old @modes).with_item_at(at, old mode) }
+  claim @schedule == old @schedule
 
   for index, other in @modes {
     if index != at and other.name == mode.name { fail NameTaken { name: mode.name } }
@@ -88,12 +103,20 @@ pub fn Equipment.replace_mode(edit self, at: Size, take mode: Mode) {
 }
 
 // The slots that had this mode are turned off, and every other slot keeps the mode that it had.
+pub spec fn Equipment.is_without_mode(self, before: Equipment, at: Int) -> Bool {
+  off < at < before.modes.size
+    and @name == before.name
+    and @is_radio == before.is_radio
+    and @modes == before.modes.without(at)
+    and @schedule.size == before.schedule.size
+    and every slot, was in before.schedule {
+      @modes[@schedule[slot]] == before.modes[if was == at { off } else { was }]
+    }
+}
+
 pub fn Equipment.remove_mode(edit self, at: Size) {
   require off < at < @modes.size
-  claim @schedule.size == (old @schedule).size
-  claim every slot, was in old @schedule {
-    @modes[@schedule[slot]] == (old @modes)[if was == at { off } else { was }]
-  }
+  claim @is_without_mode(old self, at)
 
   @schedule =
     @schedule.map(mode => if mode == at { off } else if mode > at { mode - 1 } else { mode })

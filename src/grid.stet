@@ -40,7 +40,28 @@ pub fn Row.choice_in(self, plan: Plan, slot: Size) -> Size {
   }
 }
 
+// This row's cell in this slot has the choice, and all the rest of the plan is as it was.
+pub spec fn Row.was_set(self, before: Plan, after: Plan, slot: Int, choice: Int) -> Bool {
+  after.has_settings_of(before)
+    and after.slots.size == before.slots.size
+    and after.equipment.size == before.equipment.size
+    and (every at, was in before.slots {
+      after.slots[at].is_sunlit
+          == (if self is :sunlight and at == slot { choice == 1 } else { was.is_sunlit })
+        and after.slots[at].is_pass
+          == (if self is :pass and at == slot { choice == 1 } else { was.is_pass })
+    })
+    and every row, item in before.equipment {
+      after.equipment[row].value.is_like(item.value) and every at, was in item.schedule {
+        after.equipment[row].schedule[at]
+          == if self == :equipment(row) and at == slot { choice } else { was }
+      }
+    }
+}
+
 pub fn Row.choose(self, edit plan: Plan, slot: Size, choice: Size) {
+  claim @was_set(old plan, plan, slot, choice)
+
   match self {
     :sunlight => plan.set_slot(slot, Slot { ..plan.slots[slot], is_sunlit: choice == 1 })
     :pass => plan.set_slot(slot, Slot { ..plan.slots[slot], is_pass: choice == 1 })

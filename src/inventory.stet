@@ -28,7 +28,22 @@ pub fn Entry.name(self, plan: Plan) -> Text {
   }
 }
 
+// This entry is gone, a mode's slots are off, and all the rest of the plan is as it was.
+pub spec fn Entry.was_removed(self, before: Plan, after: Plan) -> Bool {
+  @owner() < before.equipment.size
+    and after.has_settings_of(before)
+    and after.slots == before.slots
+    and match self {
+      :equipment(item) => after.equipment == before.equipment.without(item)
+      :mode(item, at) => after.equipment.size == before.equipment.size
+        and after.equipment.without(item) == before.equipment.without(item)
+        and after.equipment[item].value.is_without_mode(before.equipment[item].value, at)
+    }
+}
+
 pub fn Entry.remove(self, edit plan: Plan) {
+  claim @was_removed(old plan, plan)
+
   match self {
     :equipment(item) => plan.remove_equipment(item)
     :mode(item, at) => {
