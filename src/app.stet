@@ -31,8 +31,24 @@ pub type App {
   // What's shown is never out of date.
   claim @forecast.value == Forecast.of(@plan.value)
   claim @row < grid.row_count(@plan.value) and @slot < @plan.slots.size
+  // Any command that changes the plan is one step of undo, and no other touches the history.
+  claim every pub method except [undo, redo] {
+    if @plan == old @plan {
+      @past == old @past and @future == old @future
+    } else {
+      plans(@past) == plans(old @past) + [old @plan] and @future.is_empty()
+    }
+  }
+  // Saving goes by the revision, so no change may go uncounted.
+  claim every method {
+    @revision > old @revision or (@revision == old @revision and @plan == old @plan)
+  }
+
+spec fn plans(versions: [Version]) -> [Frozen<Plan>] { versions.map(version => version.plan) }
 
 pub fn App.new(take plan: Plan) -> App {
+  claim result.plan.value == old plan and result.past.is_empty() and result.future.is_empty()
+
   forecast = Forecast.of(plan)
   App { plan: Frozen.of(plan), forecast: Frozen.of(forecast) }
 }
@@ -65,6 +81,8 @@ fn App.switch_to(edit self, take version: Version) {
 
 // Every edit goes through here, so each can be undone, and one that fails changes nothing.
 pub fn App.change_plan<E>(edit self, change: fn(edit Plan) fails E) {
+  claim if fails { self == old self }
+
   var changed = copy @plan.value
   change(edit changed)
   if changed == @plan.value { return }
@@ -73,7 +91,13 @@ pub fn App.change_plan<E>(edit self, change: fn(edit Plan) fails E) {
   @switch_to(Version { ..@version(), plan: Frozen.of(changed) })
 }
 
+// Every plan that can be reached, oldest first. Undo and redo only move along it, by one step.
+spec fn App.history(self) -> [Frozen<Plan>] { plans(@past) + [@plan] + plans(@future).reversed() }
+
 pub fn App.undo(edit self) {
+  claim @history() == (old self).history()
+  claim @past.size == max(old @past.size - 1, 0)
+
   earlier = @past.pop() else {
     @notice = "There's nothing to undo."
     return
@@ -84,6 +108,9 @@ pub fn App.undo(edit self) {
 }
 
 pub fn App.redo(edit self) {
+  claim @history() == (old self).history()
+  claim @future.size == max(old @future.size - 1, 0)
+
   later = @future.pop() else {
     @notice = "There's nothing to redo."
     return
@@ -91,6 +118,20 @@ pub fn App.redo(edit self) {
 
   @past.push(Version { ..later, plan: @plan })
   @switch_to(later)
+}
+
+// The harm to rule out: a slip of the finger costs work. After any change to the plan, undo brings
+// back the plan from before it, and redo the one from after. This is only here to be proved.
+pub fn undo_restores_the_plan(take app: App, edited: Plan) -> Bool {
+  claim result
+
+  before = copy app.plan.value
+  if edited == before { return true }
+  app.change_plan((edit plan) => plan = edited)
+  app.undo()
+  if app.plan.value != before { return false }
+  app.redo()
+  app.plan.value == edited
 }
 
 // Sets the cell at the cursor and moves right, so that a row can be typed in one go.

@@ -1,5 +1,6 @@
 import ./driver { Driver }
 import ./example { example_plan }
+import ./plan { Plan }
 
 // Each is a key, or enough keys to fill in a form.
 const moves: [Str] = [
@@ -24,6 +25,38 @@ test "whatever is typed, undo leads back to the start and redo to the end" (choi
   expect app.plan.value == example_plan()
   for _ in 0..undone { app.redo() }
   expect app.plan.value == last
+}
+
+// Each starts and ends on the grid, and changes the plan at most once.
+const edits: [Str] = [
+  "0", "j1", "jj ", "k2", "\x1b[F ", "ede", "ejde", "o\x153\r", "o\x1540\t\x1560\r",
+]
+
+type Step = change(u8) | undo | redo
+
+test "u and r step through the plans that there have been" (steps: List<Step>) {
+  var driver = Driver.new(), plans: List<Plan> = [example_plan()], at = 0
+  for step in steps.first_items(30) {
+    match step {
+      :change(choice) => {
+        _ = driver.press(edits[choice % edits.size])
+        if driver.app.plan.value == plans[at] { continue }
+        at += 1
+        plans.truncate(at)
+        plans.push(driver.app.plan.value)
+      }
+      :undo => {
+        expect driver.press("u").contains("nothing to undo") == (at == 0)
+        at = max(at - 1, 0)
+      }
+      :redo => {
+        expect driver.press("r").contains("nothing to redo") == (at == plans.size - 1)
+        at = min(at + 1, plans.size - 1)
+      }
+    }
+
+    expect driver.app.plan.value == plans[at]
+  }
 }
 
 test "? lists the keys, and the grid takes none until that's closed" {
