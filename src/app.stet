@@ -136,6 +136,12 @@ pub fn undo_restores_the_plan(take app: App, edited: Plan) -> Bool {
 
 // Sets the cell at the cursor and moves right, so that a row can be typed in one go.
 pub fn App.type_choice(edit self, choice: Size) {
+  claim if choice < (old self).current_row().choice_count(old @plan.value) {
+    (old self).current_row().was_set(old @plan.value, @plan.value, old @slot, choice)
+  } else {
+    @plan == old @plan
+  }
+
   row = @current_row()
   slot = @slot
   if choice >= row.choices(@plan.value).size {
@@ -148,6 +154,11 @@ pub fn App.type_choice(edit self, choice: Size) {
 }
 
 pub fn App.next_choice(edit self) {
+  spec cursor = (old self).current_row()
+  spec before = old @plan.value
+  spec next = (cursor.choice_in(before, old @slot) + 1) % cursor.choice_count(before)
+  claim cursor.was_set(before, @plan.value, old @slot, next)
+
   row = @current_row()
   slot = @slot
   choice = (row.choice_in(@plan.value, slot) + 1) % row.choices(@plan.value).size
@@ -156,6 +167,10 @@ pub fn App.next_choice(edit self) {
 
 // Applies the open form and closes it. If it's refused, it stays open and says why.
 pub fn App.accept_form(edit self) {
+  claim if @form is not none { @plan == old @plan }
+  claim @plan == old @plan
+    or (old @form is some(open) and open.subject.leaves_the_rest(old @plan.value, @plan.value))
+
   var filled = @form.take() else return
   @change_plan((edit plan) => filled.apply(edit plan)) catch refusal {
     filled.problem = refusal.message
@@ -178,6 +193,8 @@ fn App.select(edit self, entry: Entry) {
 }
 
 pub fn App.remove(edit self, entry: Entry) {
+  claim entry.was_removed(old @plan.value, @plan.value)
+
   @notice = "Deleted {entry.name(@plan.value)}. Press u to undo that."
   @change_plan((edit plan) => entry.remove(edit plan))
 }

@@ -87,8 +87,35 @@ fn mode_fields(owner: Equipment, name: Str, watts: Str, rate: Str) -> List<Field
   ]
 }
 
+// Nothing has changed but what a form with this subject shows.
+pub spec fn Subject.leaves_the_rest(self, before: Plan, after: Plan) -> Bool {
+  keeps_orbit = after.has_settings_of(before) and after.slots == before.slots
+  row = match self {
+    :satellite => return after.keeps_grid_of(before)
+    :new_equipment => return keeps_orbit and before.equipment.is_prefix_of(after.equipment)
+    :new_mode(item) => item
+    :existing(entry) => entry.owner()
+  }
+
+  was = before.equipment.get(row) else return false
+  now = after.equipment.get(row) else return false
+  keeps_kind = now.name == was.name and now.is_radio == was.is_radio
+  keeps_orbit
+    and after.equipment == before.equipment.with_item_at(row, now)
+    and now.schedule == was.schedule
+    and match self {
+      :new_mode(_) => keeps_kind and was.modes.is_prefix_of(now.modes)
+      :existing(:mode(_, at)) => keeps_kind
+        and at < was.modes.size == now.modes.size
+        and now.modes == was.modes.with_item_at(at, now.modes[at])
+      else => now.modes == was.modes
+    }
+}
+
 // Makes the change that the form describes, or fails with a Refusal.
 pub fn Form.apply(self, edit plan: Plan) {
+  claim if succeeds { @subject.leaves_the_rest(old plan, plan) }
+
   @change(edit plan) catch e {
     fail match e {
       Refusal(refusal) => refusal

@@ -24,7 +24,17 @@ pub fn Row.title(self, plan: Plan) -> Text {
   }
 }
 
+pub spec fn Row.choice_count(self, plan: Plan) -> Int {
+  if self is :equipment(at) and at < plan.equipment.size {
+    plan.equipment[at].modes.size
+  } else {
+    2
+  }
+}
+
 pub fn Row.choices(self, plan: Plan) -> List<Text> {
+  claim result.size == @choice_count(plan)
+
   match self {
     :sunlight => ["eclipse", "sun"]
     :pass => ["no pass", "pass"]
