@@ -42,7 +42,8 @@ None.
 - An edit is saved about half a second later, and at any exit. Undo goes back to the start of the run.
 - If a save fails, a warning stays up and it's tried again. If something else has changed the file,
   it's overwritten only after `w`. A plan that's still unsaved at the exit is printed as JSON, and
-  the exit code is 1.
+  the exit code is 1. What a failed save left in the file doesn't count as someone else's change,
+  and nor does the very text that's being saved.
 - To keep the arithmetic exact, a plan has at most 10,000 slots of up to an hour, and 100 pieces of
   equipment. Numbers go up to 10,000 W, 1,000,000 Wh and 1,000,000 kB/s, with three decimals, and
   100,000,000 MB, with six.

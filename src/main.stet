@@ -55,7 +55,11 @@ fn State.is_saved(self) -> Bool { @saved_revision == @app.revision }
 
 fn State.save(edit self, path: Path) {
   var file = copy @file.value
-  file.save(path, @app.plan.value)
+  file.save(path, @app.plan.value) catch e {
+    @file = Frozen.of(file)  // It remembers what it may have written.
+    fail e
+  }
+
   @file = Frozen.of(file)
   @saved_revision = @app.revision
 }

@@ -73,6 +73,18 @@ test "the last edit is saved after a signal, and the terminal is put back" with 
   })
 }
 
+test "a signal in the middle of a save doesn't lose it" with scenarios {
+  scenarios.run(main, autostart: false, () => {
+    program = start()
+    set_disk_fault(:slow(200ms))
+    program.type_text("jjj2")
+    wait(100ms * each(4..11))
+    program.signal(:term)
+    expect program.wait_for_exit(5s) is not none and saved_plan() == edited_plan()
+    expect not (program.terminal_output() + program.stderr()).contains("can't save")
+  })
+}
+
 test "a file that isn't a plan is left alone" with scenarios {
   scenarios.run(main, autostart: false, () => {
     write_file("plan.json", "shopping list")
@@ -131,6 +143,49 @@ test "a crash or a failing disk leaves the old plan or the new one" with scenari
     })
 
     expect saved_plan() == example_plan() or saved_plan() == edited_plan()
+  })
+}
+
+test "wherever a save fails, the plan is saved once the disk works again" with scenarios {
+  scenarios.run(main, autostart: false, () => {
+    program = start()
+    simulate(() => {
+      program.type_text("jjj2")
+      wait(1s)
+    })
+
+    if program.exit_code() is not none { return }  // It was killed, or the power failed.
+    wait(1s)
+    expect not screen(program).contains("Not saved")
+    program.type_text("1")
+    expect quit(program) == 0
+    scenarios.power_loss()
+    expect saved_plan() == with_row(example_plan(), 1, "21")
+  })
+}
+
+test "a save that fails after replacing the file isn't taken for someone else's" with scenarios {
+  scenarios.run(main, autostart: false, () => {
+    program = start()
+    set_disk_fault(:error_after(1))  // The new file is synced, but its folder isn't.
+    press(program, "jjj2", "Not saved")
+    expect saved_plan() == edited_plan()
+    program.type_text("1")
+    wait(2s)
+    set_disk_fault(:ok)
+    expect quit(program) == 0 and saved_plan() == with_row(example_plan(), 1, "21")
+  })
+}
+
+test "after a failed save, someone else's change is still noticed" with scenarios {
+  scenarios.run(main, autostart: false, () => {
+    program = start()
+    set_disk_fault(:error_after(each(0, 1)))
+    press(program, "jjj2", "Not saved")
+    set_disk_fault(:ok)
+    write_file("plan.json", "someone else's")
+    press(program, "", "something else has changed the file")
+    expect quit(program) == 1 and read_file("plan.json") == "someone else's"
   })
 }
 

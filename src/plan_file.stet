@@ -4,7 +4,9 @@ import json
 import ./plan { Plan }
 
 // `known` is what this run last read or wrote, so that it never replaces someone else's work.
-pub type PlanFile { known: Snapshot }
+// `unconfirmed` is what a failed save was writing. A save can fail after it has replaced the file,
+// so the file may hold that instead.
+pub type PlanFile { known: Snapshot, unconfirmed: List<u8>? = none }
 
 // Returns none for the plan if there's no such file yet.
 pub fn PlanFile.open(path: Path) -> (PlanFile, Plan?) {
@@ -16,8 +18,21 @@ pub fn PlanFile.open(path: Path) -> (PlanFile, Plan?) {
 // Fails with `changed`, and writes nothing, if something else has changed the file.
 pub fn PlanFile.save(edit self, path: Path, plan: Plan) {
   bytes = "{json.pretty(json.encode(plan))}\n".into_bytes()
-  @known.replace_if_unchanged(path, bytes, mode: 0o666)
+  @recognize_own_work(path, bytes)
+  @known.replace_if_unchanged(path, bytes, mode: 0o666) catch e {
+    if e.reason is not :changed { @unconfirmed = bytes }
+    fail e
+  }
+
   @known.bytes = bytes
+}
+
+// A save that was cut off leaves no `unconfirmed`, but the next try has the same bytes, and
+// replacing those loses nothing.
+fn PlanFile.recognize_own_work(edit self, path: Path, bytes: [u8]) {
+  current = file_changes.snapshot(path)
+  if current.bytes is some(held) and (held == bytes or held == @unconfirmed) { @known = current }
+  @unconfirmed = none
 }
 
 // Returns a PlanFile whose next save may replace whatever the file holds now.
