@@ -3,6 +3,7 @@
 // Shows whether a small satellite can repeat a plan for its orbit. The plan is saved in the file
 // PLAN as it changes.
 import cli
+import file_changes
 import io
 import json
 import screen_io { ScreenIo }
@@ -32,8 +33,16 @@ type Failure { message: LogLine }
 // `saved_revision` is the app's revision that the file holds.
 type State { app: App, file: Frozen<PlanFile>, saved_revision: Int = 0, has_conflict: Bool = false }
 
+// Only a save or an export changes a file.
+claim never uses files except [files.read, PlanFile.save, timeline.export]
+
 // Creates the file if it's missing, so that a mistake in its path shows before any work is done.
 fn open(path: Path) -> State {
+  // A file that's there is never replaced by the example, even if it can't be read.
+  claim before PlanFile.save(_, _, _) {
+    last file_changes.snapshot returned found and found.bytes is none
+  }
+
   var (file, saved) = PlanFile.open(path) catch e {
     fail match e {
       io.Error(reason) => Failure { message: "can't read the plan: {reason}" }
@@ -54,6 +63,10 @@ fn open(path: Path) -> State {
 fn State.is_saved(self) -> Bool { @saved_revision == @app.revision }
 
 fn State.save(edit self, path: Path) {
+  // A revision only counts as saved once its plan has been.
+  claim before PlanFile.save(_, _, plan) { plan == old @app.plan.value }
+  claim @saved_revision == old @saved_revision or PlanFile.save returned _
+
   var file = copy @file.value
   file.save(path, @app.plan.value) catch e {
     @file = Frozen.of(file)  // It remembers what it may have written.
@@ -119,6 +132,8 @@ fn run_on_screen(path: Path, timeline_path: Path, edit state: State) -> ui.Endin
 
 // However the program ends, the plan is either saved or printed.
 fn save_at_exit(path: Path, edit state: State) {
+  claim state.is_saved() or (fails and Console.print called)
+
   if state.is_saved() { return }
   state.save(path) catch e {
     Console.print(json.encode(state.app.plan.value))
@@ -127,6 +142,9 @@ fn save_at_exit(path: Path, edit state: State) {
 }
 
 fn run(path: Path, timeline_path: Path) -> ui.Ending {
+  claim after run_on_screen(_, _, _) returned _ { save_at_exit called }
+  claim after run_on_screen(_, _, _) failed _ { save_at_exit called }
+
   var state = open(path)
   ending = run_on_screen(path, timeline_path, edit state) catch failure {
     save_at_exit(path, edit state)

@@ -93,6 +93,39 @@ test "a file that isn't a plan is left alone" with scenarios {
   })
 }
 
+test "a plan that's cut short, or from a later version, is left alone" with scenarios {
+  scenarios.run(main, autostart: false, () => {
+    whole = json.encode(edited_plan())
+    contents: Text = each("", whole[..whole.size - 1], `{"version":2,` + whole[1..])
+    write_file("plan.json", contents)
+    ended = run_command("plan.json")
+    expect ended.exit_code == 1 and ended.stderr.contains("doesn't hold a valid plan")
+    expect read_file("plan.json") == contents
+  })
+}
+
+test "a plan that may not be read is left alone" with scenarios {
+  scenarios.run(main, autostart: false, () => {
+    write_file("plan.json", json.encode(edited_plan()))
+    scenarios.main_host().edit_disk((edit disk) => disk.denied = ["plan.json"])
+    ended = run_command("plan.json")
+    expect ended.exit_code == 1 and ended.stderr.contains("can't read the plan")
+    scenarios.main_host().edit_disk((edit disk) => disk.denied.clear())
+    expect saved_plan() == edited_plan()
+  })
+}
+
+test "an undo or a redo is saved like any edit" with scenarios {
+  scenarios.run(main, autostart: false, () => {
+    program = start()
+    for keys in ["jjj2", "u", "r"] {
+      program.type_text(keys)
+      wait(1s)
+      expect saved_plan() == if keys == "u" { example_plan() } else { edited_plan() }
+    }
+  })
+}
+
 test "it says so if there's no terminal, or no folder for the plan" with scenarios {
   scenarios.run(main, autostart: false, () => {
     expect run_command("plan.json").stderr.contains("can't use the terminal")

@@ -1,4 +1,5 @@
 import ./example { example_plan }
+import ./samples { Sample }
 
 test "resizing keeps the slots that remain, in every row" {
   var cubesat = example_plan()
@@ -26,6 +27,10 @@ test "there's room for a hundred pieces of equipment" {
 
 test "a plan reads back from JSON" {
   expect json.decode_saved<Plan>(json.encode(example_plan())) == example_plan()
+}
+
+test "a drawn plan reads back from JSON" (sample: Sample) {
+  expect json.decode_saved<Plan>(json.encode(sample.plan())) == sample.plan()
 }
 
 test "JSON that breaks one of a plan's rules is refused" {

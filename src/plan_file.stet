@@ -17,6 +17,13 @@ pub fn PlanFile.open(path: Path) -> (PlanFile, Plan?) {
 
 // Fails with `changed`, and writes nothing, if something else has changed the file.
 pub fn PlanFile.save(edit self, path: Path, plan: Plan) {
+  // What's written reads back as this plan.
+  claim before Snapshot.replace_if_unchanged(_, target, written) {
+    target == path and json.means_as_saved(written, plan)
+  }
+
+  claim if succeeds { Snapshot.replace_if_unchanged returned _ }
+
   bytes = "{json.pretty(json.encode(plan))}\n".into_bytes()
   @recognize_own_work(path, bytes)
   @known.replace_if_unchanged(path, bytes, mode: 0o666) catch e {
