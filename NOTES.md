@@ -38,7 +38,7 @@ None.
 - Changing the number of slots drops them from the end, or adds dark ones with everything off.
 - The timeline starts with every piece of equipment's mode at time 0. A plan that isn't repeatable
   can be exported, and the notice says that it isn't. An export replaces an earlier timeline or an
-  empty file, and no other file.
+  empty file, and no other file. A name that a spreadsheet would run as a formula gets a `'` first.
 - An edit is saved about half a second later, and at any exit. Undo goes back to the start of the run.
 - If a save fails, a warning stays up and it's tried again. If something else has changed the file,
   it's overwritten only after `w`. A plan that's still unsaved at the exit is printed as JSON, and

@@ -138,7 +138,7 @@ test "a save that fails is reported, and tried again" with scenarios {
     program = start()
     set_disk_fault(:full)
     press(program, "jjj2", "Not saved")
-    expect saved_plan() == example_plan()
+    expect saved_plan() == example_plan() and not screen(program).contains("Press w")
     set_disk_fault(:ok)
     wait(1s)
     expect saved_plan() == edited_plan() and not screen(program).contains("Not saved")
@@ -163,6 +163,26 @@ test "of two people who edit one plan at once, neither loses work unasked" with 
       expect quit(programs[loser]) == 1 and saved_plan() == plans[1 - loser]
       expect programs[loser].terminal_output().contains(json.encode(plans[loser]))
     }
+  })
+}
+
+test "w overwrites nothing until the conflict has been shown" with scenarios {
+  scenarios.run(main, autostart: false, () => {
+    program = start()
+    write_file("plan.json", "someone else's")
+    press(program, "jjj2w", "something else has changed the file")
+    expect read_file("plan.json") == "someone else's"
+  })
+}
+
+test "typing w or x in a form neither overwrites nor exports" with scenarios {
+  scenarios.run(main, autostart: false, () => {
+    program = start()
+    write_file("plan.json", "someone else's")
+    press(program, "jjj2", "Press w")
+    press(program, "eawax", "wax")
+    wait(1s)
+    expect read_file("plan.json") == "someone else's" and read_file("timeline.csv") is none
   })
 }
 
@@ -237,6 +257,30 @@ test "the timeline can go in another file, or say why it can't" with scenarios {
     press(start("plan.json --timeline modes.csv"), "x", "Exported the timeline to modes.csv.")
     expect read_file("modes.csv") is not none and read_file("timeline.csv") is none
     press(start("plan.json --timeline missing/modes.csv"), "x", "Not exported: missing/modes.csv")
+  })
+}
+
+test "the notice says when an exported plan isn't repeatable, and only then" with scenarios {
+  scenarios.run(main, autostart: false, () => {
+    program = start()
+    press(program, "x", "Exported")
+    expect not screen(program).contains("isn't repeatable")
+    press(program, "jjjjj22", "less charge")
+    press(program, "x", "This plan isn't repeatable.")
+  })
+}
+
+test "an export replaces an empty file, but not another table" with scenarios {
+  scenarios.run(main, autostart: false, () => {
+    program = start()
+    readings = "seconds,time,temperature\n0,0:00:00,21\n"
+    write_file("timeline.csv", readings)
+    press(program, "x", "holds something other than a timeline")
+    expect read_file("timeline.csv") == readings
+
+    write_file("timeline.csv", "")
+    press(program, "x", "Exported")
+    expect scenarios.holds(read_file("timeline.csv"), "0,0:00:00,Camera,off,0,0")
   })
 }
 

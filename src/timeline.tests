@@ -1,3 +1,4 @@
+import ./equipment { Name }
 import ./example { example_plan }
 import ./samples { Sample }
 
@@ -26,6 +27,15 @@ test "a name can't break a row, or run as a formula" {
   var plan = example_plan()
   plan.change_equipment(0, (edit item) => item.name = `=A1,"B"`)
   expect csv.rows(to_csv(plan), ',')[1] == ["0", "0:00:00", `'=A1,"B"`, "run", "0.4", "0.05"]
+}
+
+test "names stay distinct when one is marked as not a formula" {
+  names: List<Name> = ["=A", "'=A", "-Z panel", "'-Z panel"]
+  var plan = example_plan()
+  for row, name in names { plan.change_equipment(row, (edit item) => item.name = name) }
+  for row, line in csv.rows(to_csv(plan), ',')[1..5] {
+    expect csv.unescape_formula(line[2]) == names[row]
+  }
 }
 
 test "following the exported text gives the grid" (sample: Sample) {
