@@ -1,5 +1,6 @@
 import ./driver { Driver, line_of }
 import ./example { example_plan }
+import ./samples { Sample }
 
 const clear = "\x15"
 const down = "\x1b[B"
@@ -26,6 +27,34 @@ test "the satellite form changes the plan, in one step of undo" {
 test "a form that's accepted as it is changes nothing" {
   var driver = Driver.new()
   expect driver.press("o\ru").contains("nothing to undo")
+}
+
+test "any form shows just what's in the plan" (sample: Sample) {
+  var plan = sample.plan()
+  forms = inventory.entries(plan).map(entry => form_for(plan, entry)) + [satellite_form(plan)]
+  for form in forms {
+    form.apply(edit plan)
+    expect plan == sample.plan()
+  }
+}
+
+test "each number goes into the plan to its last decimal" {
+  var driver = Driver.new()
+  typed: List<Text> = ["17", "359", "3.001", "5.002", "2.003", "4.000004", "0.000005"]
+  _ = driver.press("o{clear}{typed.join("\t{clear}")}\r")
+  expect driver.app.plan.slots.size == 17 and driver.app.plan.slot_seconds == 359
+  expect driver.app.plan.satellite == Satellite {
+    solar_watts: 3.001,
+    battery_watt_hours: 5.002,
+    start_watt_hours: 2.003,
+    memory_megabytes: 4.000004,
+    start_megabytes: 0.000005,
+  }
+
+  // The cursor is on one of the camera's modes, so the new mode is the camera's.
+  _ = driver.press("ejjjmvideo\t1.006\t{clear}2.007\r")
+  expect driver.app.plan.equipment[1].modes.last()
+    == Mode { name: "video", watts: 1.006, kilobytes_per_second: 2.007 }
 }
 
 test "a refused form stays open, and Escape leaves the plan alone" {
@@ -74,6 +103,17 @@ test "new equipment gets a mode, which can then be put in the grid" {
   gps = driver.app.plan.equipment[4]
   expect gps.name == "GPS" and not gps.is_radio
   expect gps.mode_in(0) == Mode { name: "fix", watts: 0.25, kilobytes_per_second: 0.1 }
+}
+
+test "the form says when there's no room for more equipment" {
+  var plan = example_plan()
+  for number in 5..=100 {
+    plan.add_equipment(Equipment.new("Sensor {number}", false, 16))
+  }
+
+  var driver = Driver.new(plan)
+  expect driver.press("eaGPS\r").contains("A plan has room for 100 pieces of equipment.")
+  expect driver.app.plan.value == plan
 }
 
 test "the checkbox makes equipment a radio" {
