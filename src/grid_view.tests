@@ -1,5 +1,5 @@
 import ./driver { Driver, line_of }
-import ./equipment { Equipment }
+import ./equipment { Equipment, Mode }
 import ./example { example_plan }
 import ./plan { Satellite, Slot }
 import ./samples { with_row }
@@ -23,6 +23,15 @@ test "the cursor moves, and stops at the edges" {
   expect (driver.app.row, driver.app.slot) == (3, 3)
   _ = driver.press("jjjjj{end}l")
   expect (driver.app.row, driver.app.slot) == (5, 15)
+}
+
+test "Page Down and Page Up move by ten slots, and Home goes to the first" {
+  var driver = Driver.new()
+  moves: List<(Text, Int)> = [("\x1b[6~", 10), ("{end}\x1b[5~", 5), ("\x1b[H", 0)]
+  for (pressed, slot) in moves {
+    _ = driver.press(pressed)
+    expect driver.app.slot == slot
+  }
 }
 
 test "a grid that doesn't fit scrolls to the cursor" {
@@ -85,6 +94,18 @@ test "Space goes round a row's choices" {
   expect driver.press("jjj ").contains("0:00:00: standby")
   expect driver.press(" ").contains("0:00:00: photo")
   expect driver.press(" ").contains("0:00:00: off")
+}
+
+test "each digit sets its mode, and Space reaches the tenth" {
+  var plan = example_plan()
+  for number in 2..=10 {
+    mode = Mode { name: "level {number}", watts: 0, kilobytes_per_second: 0 }
+    plan.change_equipment(0, (edit item) => item.add_mode(mode))
+  }
+
+  var driver = Driver.new(plan)
+  _ = driver.press("jj01234567899h ")
+  expect driver.app.plan.equipment[0].schedule[..11] == [0, 1, 2, 3, 4, 5, 6, 7, 8, 9, 10]
 }
 
 test "a digit that isn't a choice changes nothing, and says so until the next key" {

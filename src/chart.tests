@@ -1,0 +1,64 @@
+import ./model
+import ./samples { Sample }
+
+const slots_in_view = 3
+
+// Draws the chart scrolled to this slot, and returns the slot's cell on each line below the ruler.
+fn column_of(take app: App, slot: Size, width: Size) -> List<Text> {
+  app.move_to(0, slot)
+  app.is_zoomed_out = width == 1
+  in_view = min(slots_in_view, app.plan.slots.size)
+  first = (slot - 1).clamp(0, app.plan.slots.size - in_view)
+  left = title_width + (slot - first) * width
+
+  // Each gauge has room for its number, and a bar that's two lines high.
+  var frame = Frame.new((title_width + in_view * width, 1 + grid.row_count(app.plan.value) + 6))
+  draw(edit frame, app)
+  frame.runs()[1..].map(runs => {
+    chars = runs.map(run => run.text).join("").pad_end(frame.columns).char_list()
+    cell = chars[left..left + width].map(char => "{char}").join("")
+    "{cell.trim()}"
+  })
+}
+
+// Returns how many eighths of a line a bar fills.
+fn height(bar: [Text]) -> Int {
+  bar.sum(cell => if cell.char_list().first() is some(block) { Int(block) - 0x2580 } else { 0 })
+}
+
+test "each slot's column has its own modes and marks, however it's scrolled" (sample: Sample) {
+  app = App.new(sample.plan())
+  for at, outcome in model.fly(sample) {
+    slot = sample.slots()[at]
+    column = column_of(app, at, 1)
+    expect (column[0] == "1") == slot.is_sunlit and (column[1] == "1") == slot.is_pass
+    for row in 0..sample.equipment().size {
+      expect column[2 + row] == ["·", "1", "2"][slot.modes[row]]
+    }
+
+    [_, battery_top, battery_bottom, _, memory_top, _] = column.last_items(6) else panic("six")
+    expect (battery_top == "!") == (outcome.energy_lost > 0)
+    expect (battery_bottom == "!") == (outcome.energy_missing > 0)
+    expect (memory_top == "!") == (outcome.data_lost > 0)
+  }
+}
+
+test "each slot's gauges show the model's levels" (sample: Sample) {
+  app = App.new(sample.plan())
+  capacity = app.forecast.capacity
+  for at, outcome in model.fly(sample) {
+    column = column_of(app, at, 4)
+    cells = column.last_items(6)
+    expect cells[0] == "{gauge(outcome.after.charge, capacity.charge, 100)}"
+    expect cells[3] == "{gauge(outcome.after.stored, capacity.stored, 100)}"
+
+    // A mark covers part of its bar.
+    if outcome.energy_lost == 0 and outcome.energy_missing == 0 {
+      expect height(cells[1..3]) == gauge(outcome.after.charge, capacity.charge, 16)
+    }
+
+    if outcome.data_lost == 0 {
+      expect height(cells[4..6]) == gauge(outcome.after.stored, capacity.stored, 16)
+    }
+  }
+}
