@@ -20,6 +20,7 @@ None.
 10. Contributors are counted from when the battery was last full, or the memory last empty, to the
     end of the slot that falls short. Using less before then wouldn't have helped. If it never was,
     they're counted from the start of the orbit.
+11. An edit changes only what I asked it to, and undo brings back the plan from before it.
 
 ## Other rules
 - All slots are the same length. Within one, everything runs at once and at a steady rate, so what
