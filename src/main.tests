@@ -210,6 +210,13 @@ test "wherever a save fails, the plan is saved once the disk works again" with s
     if program.exit_code() is not none { return }  // It was killed, or the power failed.
     wait(1s)
     expect not screen(program).contains("Not saved")
+
+    // The simulation may have sent a SIGTERM, which the program was still busy saving for.
+    if program.wait_for_exit(time_to_stop) is some(code) {
+      expect code == 143 and saved_plan() == edited_plan()
+      return
+    }
+
     program.type_text("1")
     expect quit(program) == 0
     scenarios.power_loss()
