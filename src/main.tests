@@ -249,6 +249,51 @@ test "after a failed save, someone else's change is still noticed" with scenario
   })
 }
 
+type Happening = edits | undoes | waits | overwrites | other_writes | disk_fills | disk_recovers
+type Exit = quits | interrupts | is_terminated | hangs_up
+
+fn plans_on_disk() -> List<Plan> {
+  var found = List<Plan>()
+  scenarios.main_host().edit_disk((edit disk) => {
+    found = disk.files.filter_map((_, bytes) => json.try_decode<Plan>(try bytes.utf8()))
+  })
+
+  found
+}
+
+// Nothing that was printed counts, since the terminal may have gone.
+test "however a run ends, its last edit is in a file" (happenings: List<Happening>, exit: Exit)
+    with scenarios {
+  scenarios.run(main, autostart: false, () => {
+    program = start()
+    press(program, "jjj", "Camera at")
+    for happening in happenings.first_items(8) {
+      match happening {
+        :edits => program.type_text("1h")
+        :undoes => program.type_text("u")
+        :waits => wait(1s)
+        :overwrites => program.type_text("w")
+        :other_writes => write_file("plan.json", "someone else's")
+        :disk_fills => set_disk_fault(:full, optional: true)
+        :disk_recovers => set_disk_fault(:ok)
+      }
+    }
+
+    set_disk_fault(:ok)
+    press(program, "2", "Camera at 0:06:00")
+    match exit {
+      :quits => program.type_text("q")
+      :interrupts => program.type_text("\x03")
+      :is_terminated => program.signal(:term)
+      :hangs_up => program.signal(:hup)
+    }
+
+    expect program.wait_for_exit(5s) is not none
+    scenarios.power_loss()
+    expect plans_on_disk().has(edited_plan())
+  })
+}
+
 test "x exports the timeline, and again after an edit" with scenarios {
   scenarios.run(main, autostart: false, () => {
     program = start()
