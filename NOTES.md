@@ -42,9 +42,10 @@ None.
   empty file, and no other file. A name that a spreadsheet would run as a formula gets a `'` first.
 - An edit is saved about half a second later, and at any exit. Undo goes back to the start of the run.
 - If a save fails, a warning stays up and it's tried again. If something else has changed the file,
-  it's overwritten only after `w`. A plan that's still unsaved at the exit is printed as JSON, and
-  the exit code is 1. What a failed save left in the file doesn't count as someone else's change,
-  and nor does the very text that's being saved.
+  it's overwritten only after `w`. What a failed save left in the file doesn't count as someone
+  else's change, and nor does the very text that's being saved.
+- A plan that's still unsaved at the exit is printed as JSON, and copied to unsaved-plan-1.json in
+  the working folder, or the next number that's free. The exit code is 1, unless a signal ended it.
 - To keep the arithmetic exact, a plan has at most 10,000 slots of up to an hour, and 100 pieces of
   equipment. Numbers go up to 10,000 W, 1,000,000 Wh and 1,000,000 kB/s, with three decimals, and
   100,000,000 MB, with six.

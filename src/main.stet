@@ -11,6 +11,7 @@ import terminal
 import extra/term_ui as ui
 import ./app { App }
 import ./example { example_plan }
+import ./plan { Plan }
 import ./plan_file { PlanFile }
 import ./timeline
 import ./verdict { judge }
@@ -34,7 +35,7 @@ type Failure { message: LogLine }
 type State { app: App, file: Frozen<PlanFile>, saved_revision: Int = 0, has_conflict: Bool = false }
 
 // Only a save or an export changes a file.
-claim never uses files except [files.read, PlanFile.save, timeline.export]
+claim never uses files except [files.read, PlanFile.save, plan_file.save_copy, timeline.export]
 
 // Creates the file if it's missing, so that a mistake in its path shows before any work is done.
 fn open(path: Path) -> State {
@@ -130,15 +131,34 @@ fn run_on_screen(path: Path, timeline_path: Path, edit state: State) -> ui.Endin
   ending
 }
 
-// However the program ends, the plan is either saved or printed.
+// However the program ends, the plan is either saved, or copied and printed.
 fn save_at_exit(path: Path, edit state: State) {
-  claim state.is_saved() or (fails and Console.print called)
+  claim state.is_saved() or (fails and rescue(plan: old state.app.plan.value) called)
 
   if state.is_saved() { return }
   state.save(path) catch e {
-    Console.print(json.encode(state.app.plan.value))
-    fail Failure { message: "can't save the plan, so it's printed above: {e}" }
+    whereabouts = rescue(state.app.plan.value)
+    fail Failure { message: "can't save the plan: {e}. {whereabouts}" }
   }
+}
+
+// Returns where the plan can now be found. The disk may be full or the terminal gone, so it tries
+// both. The copy comes first, since printing on a closed terminal may end the program.
+fn rescue(plan: Plan) -> LogLine {
+  claim Console.print called
+  claim before Console.print(text) {
+    json.means_as_saved(text.bytes, plan) and plan_file.save_copy(plan: plan) called
+  }
+
+  whereabouts: LogLine = {
+    copy_path = plan_file.save_copy(plan)
+    "It's printed above, and copied to {copy_path.display()}."
+  } catch e {
+    "It's printed above, but it couldn't be copied: {e}"
+  }
+
+  Console.print(json.encode(plan))
+  whereabouts
 }
 
 fn run(path: Path, timeline_path: Path) -> ui.Ending {

@@ -4,7 +4,6 @@ import server/scenarios {
   HostProcess, becomes_true, read_file, run_command, set_disk_fault, start_command, wait,
   write_file,
 }
-import ./plan { Plan }
 import ./samples { with_row }
 
 fn screen(program: HostProcess) -> Text {
@@ -291,6 +290,36 @@ test "however a run ends, its last edit is in a file" (happenings: List<Happenin
     expect program.wait_for_exit(5s) is not none
     scenarios.power_loss()
     expect plans_on_disk().has(edited_plan())
+  })
+}
+
+test "a copy of an unsaved plan replaces no file, and can be opened" with scenarios {
+  scenarios.run(main, autostart: false, () => {
+    program = start()
+    write_file("plan.json", "someone else's")
+    write_file("unsaved-plan-1.json", "an earlier one")
+    program.type_text("jjj2")
+    expect quit(program) == 1 and read_file("unsaved-plan-1.json") == "an earlier one"
+    expect program.stderr().contains("copied to ./unsaved-plan-2.json")
+    press(start("unsaved-plan-2.json"), "jjj", "Camera at 0:00:00: photo")
+  })
+}
+
+test "a plan that can't be copied either is still printed" with scenarios {
+  scenarios.run(main, autostart: false, () => {
+    program = start()
+    set_disk_fault(:full)
+    program.type_text("jjj2")
+    expect quit(program) == 1 and program.terminal_output().contains(json.encode(edited_plan()))
+    expect program.stderr().contains("it couldn't be copied")
+  })
+}
+
+test "a plan that's saved at the exit leaves no copy" with scenarios {
+  scenarios.run(main, autostart: false, () => {
+    program = start()
+    program.type_text("jjj2")
+    expect quit(program) == 0 and plans_on_disk() == [edited_plan()]
   })
 }
 

@@ -1,5 +1,6 @@
 // The file that holds the plan.
 import file_changes { Snapshot }
+import io
 import json
 import ./plan { Plan }
 
@@ -15,6 +16,12 @@ pub fn PlanFile.open(path: Path) -> (PlanFile, Plan?) {
   (PlanFile { known }, json.decode_saved<Plan>(bytes))
 }
 
+fn file_bytes(plan: Plan) -> List<u8> {
+  claim json.means_as_saved(result, plan)
+
+  "{json.pretty(json.encode(plan))}\n".into_bytes()
+}
+
 // Fails with `changed`, and writes nothing, if something else has changed the file.
 pub fn PlanFile.save(edit self, path: Path, plan: Plan) {
   // What's written reads back as this plan.
@@ -24,7 +31,7 @@ pub fn PlanFile.save(edit self, path: Path, plan: Plan) {
 
   claim if succeeds { Snapshot.replace_if_unchanged returned _ }
 
-  bytes = "{json.pretty(json.encode(plan))}\n".into_bytes()
+  bytes = file_bytes(plan)
   @recognize_own_work(path, bytes)
   @known.replace_if_unchanged(path, bytes, mode: 0o666) catch e {
     if e.reason is not :changed { @unconfirmed = bytes }
@@ -44,3 +51,22 @@ fn PlanFile.recognize_own_work(edit self, path: Path, bytes: [u8]) {
 
 // Returns a PlanFile whose next save may replace whatever the file holds now.
 pub fn PlanFile.as_it_is(path: Path) -> PlanFile { PlanFile { known: file_changes.snapshot(path) } }
+
+// Saves the plan in the working folder, under the first name that's free, and returns that name.
+pub fn save_copy(plan: Plan) -> Path {
+  claim before io.save_new(_, written, _) { json.means_as_saved(written, plan) }
+  claim if succeeds { io.save_new returned _ }
+  claim never uses files except [io.save_new]
+
+  bytes = file_bytes(plan)
+  var number = 1
+  loop {
+    path: Path = "unsaved-plan-{number}.json"
+    io.save_new(path, bytes) catch io.Error { reason: :exists, .. } {
+      number += 1
+      continue
+    }
+
+    return path
+  }
+}
