@@ -365,6 +365,16 @@ test "an export replaces an empty file, but not another table" with scenarios {
   })
 }
 
+test "an export doesn't replace a timeline that someone has added a column to" with scenarios {
+  scenarios.run(main, autostart: false, () => {
+    notes = "seconds,time,equipment,mode,watts,kilobytes_per_second,measured\n"
+      + "0,0:00:00,Computer,run,0.4,0.05,0.43\n"
+    write_file("timeline.csv", notes)
+    press(start(), "x", "holds something other than a timeline")
+    expect read_file("timeline.csv") == notes
+  })
+}
+
 test "the timeline never replaces the plan" with scenarios {
   scenarios.run(main, autostart: false, () => {
     press(start("plan.json --timeline plan.json"), "x", "holds something other than a timeline")
