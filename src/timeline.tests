@@ -1,3 +1,4 @@
+import system { FakeDisk }
 import ./equipment { Name }
 import ./example { example_plan }
 import ./samples { Sample }
@@ -53,4 +54,45 @@ test "following the exported text gives the grid" (sample: Sample) {
   }
 
   expect next == lines.size
+}
+
+// Quotes, separators and the signs that start a formula all change how a row is written.
+const name_pieces: [Str] = ["a", "é", "1", ",", ";", `"`, "'", "=", "-", "@", " x", "\u{feff}"]
+
+fn odd_name(pieces: [u8]) -> Name? {
+  Name.of(pieces.first_items(5).map(at => name_pieces[at % name_pieces.size]).join(""))
+}
+
+test "an export replaces any earlier export" (sample: Sample, pieces: List<u8>)
+    with Fs, Disk, FileInfo, FileControl = FakeDisk.new() {
+  var earlier = sample.plan()
+  if odd_name(pieces) is some(name) and not earlier.equipment.is_empty() {
+    earlier.change_equipment(0, (edit item) => item.name = name)
+  }
+
+  export(earlier, "timeline.csv")
+  export(example_plan(), "timeline.csv")
+  expect Fs.files["timeline.csv"] == to_csv(example_plan()).bytes
+}
+
+table Addition | text: Str {
+  cell         | ",measured"
+  word         | " (check this)"
+  line         | "\r\nAsk about the heater"
+  totals       | "\r\nTotal,,,,7.5,12"
+  remark       | "\r\n60,,Camera,too early?,,"
+  open_quote   | "\r\n\"to do"
+}
+
+test "an export leaves a timeline alone, wherever something has been added to it" (
+  sample: Sample,
+  addition: Addition,
+  place: u8,
+) with Fs, Disk, FileInfo, FileControl = FakeDisk.new() {
+  var lines = to_csv(sample.plan()).lines().map(line => "{line}")
+  lines[place % lines.size].add(addition.text)
+  annotated = "{lines.join("\r\n")}\r\n"
+  Fs.files["timeline.csv"] = copy annotated.bytes
+  expect export(example_plan(), "timeline.csv") fails NotATimeline {}
+  expect Fs.files["timeline.csv"] == annotated.bytes
 }
