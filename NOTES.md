@@ -38,8 +38,11 @@ None.
 - Two pieces of equipment can't share a name, and nor can two modes of one piece.
 - Changing the number of slots drops them from the end, or adds dark ones with everything off.
 - The timeline starts with every piece of equipment's mode at time 0. A plan that isn't repeatable
-  can be exported, and the notice says that it isn't. An export replaces an earlier timeline or an
-  empty file, and no other file. A name that a spreadsheet would run as a formula gets a `'` first.
+  can be exported, and the notice says that it isn't. A name that a spreadsheet would run as a
+  formula gets a `'` first.
+- An export replaces an earlier timeline or an empty file, and no other file. A timeline with a
+  column or a note added is another file. One that still has only mode changes is replaced, even if
+  they were edited by hand.
 - An edit is saved about half a second later, and at any exit. Undo goes back to the start of the run.
 - If a save fails, a warning stays up and it's tried again. If something else has changed the file,
   it's overwritten only after `w`. What a failed save left in the file doesn't count as someone

@@ -2,7 +2,7 @@
 import csv
 import file_changes
 import ./plan { Plan }
-import ./units { clock_text, plain }
+import ./units { clock_text, plain, read_data_rate, read_watts }
 
 // At the start of this slot, the equipment in this row goes into this mode.
 pub data Change { slot: Size, row: Size, mode: Size }
@@ -69,16 +69,30 @@ fn to_csv(plan: Plan) -> Text {
   out.take_text()
 }
 
+// Returns true if it's empty, or has our heading and then nothing but mode changes.
+fn is_only_a_timeline(bytes: [u8]) -> Bool {
+  text = bytes.utf8() else return false
+  var reader = csv.reader(text, ',')
+  {
+    if reader.next() and reader.row != columns { return false }
+    while reader.next() {
+      [seconds, _, _, _, watts, rate] = reader.row else return false
+      if seconds.to_u64() is none or read_watts(watts) is none or read_data_rate(rate) is none {
+        return false
+      }
+    }
+  } catch _ {
+    return false
+  }
+
+  true
+}
+
 pub data NotATimeline {}
 
 // Replaces an earlier timeline but no other file, so a slip in the path can't destroy the plan.
 pub fn export(plan: Plan, path: Path) {
   existing = file_changes.snapshot(path)
-  if existing.bytes is some(bytes)
-      and not bytes.is_empty()
-      and not bytes.starts_with(columns.join(",")) {
-    fail NotATimeline {}
-  }
-
+  if existing.bytes is some(bytes) and not is_only_a_timeline(bytes) { fail NotATimeline {} }
   existing.replace_if_unchanged(path, to_csv(plan), mode: 0o666)
 }
