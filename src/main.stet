@@ -113,14 +113,24 @@ fn export_timeline(path: Path, edit app: App) {
   if judge(app.forecast.value) is not :repeatable { app.notice.add(" This plan isn't repeatable.") }
 }
 
+// Runs after every key or timer.
+fn run_pass(path: Path, timeline_path: Path, edit state: State) {
+  // No key is read while a file is, so it never reads a pipe or a terminal, which may have no end.
+  claim before file_changes.snapshot(target, _) {
+    last io.stat(path: target) returned found and (found?.kind else :file) is :file
+  }
+
+  view.show(edit state.app)
+  if ui.is_pressed(:char('x')) { export_timeline(timeline_path, edit state.app) }
+  autosave(path, edit state)
+}
+
 // Takes over the terminal, runs the view until it ends, and then puts the terminal back.
 fn run_on_screen(path: Path, timeline_path: Path, edit state: State) -> ui.Ending {
   options = ui.Options { uses_mouse: false, uses_alt: false }
   (ending, received) = terminal.full_screen(time_to_stop, screen => with ScreenIo = screen.io() {
     ui.run(edit state, options, (edit draft, edit provider) => with ui.View = edit provider {
-      view.show(edit draft.app)
-      if ui.is_pressed(:char('x')) { export_timeline(timeline_path, edit draft.app) }
-      autosave(path, edit draft)
+      run_pass(path, timeline_path, edit draft)
     })
   }) catch e {
     fail Failure { message: "can't use the terminal: {e}" }
