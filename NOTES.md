@@ -43,6 +43,7 @@ None.
 - An export replaces an earlier timeline or an empty file, and no other file. A timeline with a
   column or a note added is another file. One that still has only mode changes is replaced, even if
   they were edited by hand.
+- An export or a save to a pipe or a device is refused. A plan can still be opened from a pipe.
 - An edit is saved about half a second later, and at any exit. Undo goes back to the start of the run.
 - If a save fails, a warning stays up and it's tried again. If something else has changed the file,
   it's overwritten only after `w`. What a failed save left in the file doesn't count as someone

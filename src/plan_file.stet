@@ -3,6 +3,7 @@ import file_changes { Snapshot }
 import io
 import json
 import ./plan { Plan }
+import ./regular_file
 
 // `known` is what this run last read or wrote, so that it never replaces someone else's work.
 // `unconfirmed` is what a failed save was writing. A save can fail after it has replaced the file,
@@ -44,13 +45,13 @@ pub fn PlanFile.save(edit self, path: Path, plan: Plan) {
 // A save that was cut off leaves no `unconfirmed`, but the next try has the same bytes, and
 // replacing those loses nothing.
 fn PlanFile.recognize_own_work(edit self, path: Path, bytes: [u8]) {
-  current = file_changes.snapshot(path)
+  current = regular_file.snapshot(path)
   if current.bytes is some(held) and (held == bytes or held == @unconfirmed) { @known = current }
   @unconfirmed = none
 }
 
 // Returns a PlanFile whose next save may replace whatever the file holds now.
-pub fn PlanFile.as_it_is(path: Path) -> PlanFile { PlanFile { known: file_changes.snapshot(path) } }
+pub fn PlanFile.as_it_is(path: Path) -> PlanFile { PlanFile { known: regular_file.snapshot(path) } }
 
 // Saves the plan in the working folder, under the first name that's free, and returns that name.
 pub fn save_copy(plan: Plan) -> Path {

@@ -1,7 +1,7 @@
 // The mode changes of a plan, in the order that they happen.
 import csv
-import file_changes
 import ./plan { Plan }
+import ./regular_file
 import ./units { clock_text, plain, read_data_rate, read_watts }
 
 // At the start of this slot, the equipment in this row goes into this mode.
@@ -92,7 +92,7 @@ pub data NotATimeline {}
 
 // Replaces an earlier timeline but no other file, so a slip in the path can't destroy the plan.
 pub fn export(plan: Plan, path: Path) {
-  existing = file_changes.snapshot(path)
+  existing = regular_file.snapshot(path)
   if existing.bytes is some(bytes) and not is_only_a_timeline(bytes) { fail NotATimeline {} }
   existing.replace_if_unchanged(path, to_csv(plan), mode: 0o666)
 }
