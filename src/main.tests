@@ -381,3 +381,28 @@ test "the timeline never replaces the plan" with scenarios {
     expect saved_plan() == example_plan()
   })
 }
+
+test "Alt-D in a form deletes a word, and not the equipment behind the form" with scenarios {
+  scenarios.run(main, autostart: false, () => {
+    program = start()
+    press(program, "e\rs old", "Computers old")
+    program.type_text("\x02\x02\x02\x1bd\r")  // Ctrl-B goes back a letter.
+    wait(1s)
+    saved = saved_plan() else panic("it was created at the start")
+    expect saved.equipment.map(item => "{item.name}") == ["Computers", "Camera", "Heater", "Radio"]
+  })
+}
+
+test "no key with Alt runs a command, but Esc and then that key does" with scenarios {
+  scenarios.run(main, autostart: false, () => {
+    program = start()
+    press(program, each("jjj", "e", "em"), "Camera")
+    for key in "2 dxq".chars { program.type_text("\x1b{key}") }
+    wait(1s)
+    expect saved_plan() == example_plan() and read_file("timeline.csv") is none
+
+    program.type_text("\x1b")
+    wait(100ms)
+    press(program, "x", "Exported")
+  })
+}
