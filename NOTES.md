@@ -35,6 +35,7 @@ None.
 - A gauge shows 0% only when it's empty, and 100% only when it's full.
 - Every piece of equipment has the mode "off", which uses nothing and can't be changed. Deleting
   another mode turns its slots off. A mode after the ninth is reached with Space.
+- A key with Alt runs no command. A key that follows Esc within 50 ms counts as one with Alt.
 - Two pieces of equipment can't share a name, and nor can two modes of one piece.
 - Changing the number of slots drops them from the end, or adds dark ones with everything off.
 - The timeline starts with every piece of equipment's mode at time 0. A plan that isn't repeatable

@@ -17,7 +17,7 @@ pub fn Driver.frame(edit self) -> Frame {
   @session.render((edit provider) => with ui.View = edit provider { view.show(edit app) })
 }
 
-// Types the keys, and returns the text on the screen.
+// Types the keys one by one, so an Esc is never part of Alt. Returns the text on the screen.
 pub fn Driver.press(edit self, keys: Str) -> Text {
   @session.send_keys(keys, uses_alt: false)
   @frame().text()

@@ -127,7 +127,7 @@ fn run_pass(path: Path, timeline_path: Path, edit state: State) {
 
 // Takes over the terminal, runs the view until it ends, and then puts the terminal back.
 fn run_on_screen(path: Path, timeline_path: Path, edit state: State) -> ui.Ending {
-  options = ui.Options { uses_mouse: false, uses_alt: false }
+  options = ui.Options { uses_mouse: false }
   (ending, received) = terminal.full_screen(time_to_stop, screen => with ScreenIo = screen.io() {
     ui.run(edit state, options, (edit draft, edit provider) => with ui.View = edit provider {
       run_pass(path, timeline_path, edit draft)
