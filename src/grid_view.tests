@@ -134,3 +134,15 @@ test "z squeezes a long orbit onto the screen, with a digit for each mode" {
   expect line_of(screen, "Camera") == "Camera ··1221{"·".repeat(54)}" and not screen.contains("→")
   expect driver.press("z").contains("pho pho")
 }
+
+test "zoomed out, the tenth mode doesn't pass for the first" {
+  var plan = example_plan()
+  plan.resize(60)
+  for number in 2..=10 {
+    mode = Mode { name: "level {number}", watts: 0, kilobytes_per_second: 0 }
+    plan.change_equipment(0, (edit item) => item.add_mode(mode))
+  }
+
+  var driver = Driver.new(plan)
+  expect line_of(driver.press("zjj199h "), "Computer").starts_with("Computer 19+1")
+}
