@@ -1,3 +1,5 @@
+import ./equipment { Mode }
+import ./example { example_plan }
 import ./model
 import ./samples { Sample }
 
@@ -6,7 +8,7 @@ const slots_in_view = 3
 // Draws the chart scrolled to this slot, and returns the slot's cell on each line below the ruler.
 fn column_of(take app: App, slot: Size, width: Size) -> List<Text> {
   app.move_to(0, slot)
-  app.is_zoomed_out = width == 1
+  app.is_zoomed_out = width < min_cell_width
   in_view = min(slots_in_view, app.plan.slots.size)
   first = (slot - 1).clamp(0, app.plan.slots.size - in_view)
   left = title_width + (slot - first) * width
@@ -61,4 +63,21 @@ test "each slot's gauges show the model's levels" (sample: Sample) {
       expect height(cells[4..6]) == gauge(outcome.after.stored, capacity.stored, 16)
     }
   }
+}
+
+test "a number in a zoomed-out cell is its mode, however many modes there are" (chosen: u8) {
+  var plan = example_plan()
+  plan.resize(slots_in_view)
+  plan.change_equipment(0, (edit item) => {
+    for number in 2..=Int(chosen) {
+      item.add_mode(Mode { name: "level {number}", watts: 0, kilobytes_per_second: 0 })
+    }
+
+    item.set_mode_in(0, chosen)
+  })
+
+  cell = column_of(App.new(plan), 0, each(1..min_cell_width))[2]
+  expect (cell == "·") == (chosen == 0) and not cell.is_empty()
+  if cell.to_int() is some(number) { expect number == chosen }
+  if 1 <= chosen <= 9 { expect cell == "{chosen}" }
 }
