@@ -34,7 +34,8 @@ None.
   last. A percentage is a share of all the contributors, shown or not.
 - A gauge shows 0% only when it's empty, and 100% only when it's full.
 - Every piece of equipment has the mode "off", which uses nothing and can't be changed. Deleting
-  another mode turns its slots off. A mode after the ninth is reached with Space.
+  another mode turns its slots off. A mode after the ninth is reached with Space, and is shown as
+  `+` when zoomed out.
 - A key with Alt runs no command. A key that follows Esc within 50 ms counts as one with Alt.
 - Two pieces of equipment can't share a name, and nor can two modes of one piece.
 - Changing the number of slots drops them from the end, or adds dark ones with everything off.

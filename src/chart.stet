@@ -109,7 +109,7 @@ fn draw_row(edit frame: Frame, app: App, columns: Columns, position: Size, line:
     text: Text = if choice == 0 {
       "·"
     } else if columns.is_narrow() {
-      "{choice}"
+      if choice <= 9 { "{choice}" } else { "+" }  // There's only room for one digit.
     } else {
       choices[choice]
     }
