@@ -81,3 +81,23 @@ test "a number in a zoomed-out cell is its mode, however many modes there are" (
   if cell.to_int() is some(number) { expect number == chosen }
   if 1 <= chosen <= 9 { expect cell == "{chosen}" }
 }
+
+// Zoomed out, with a bar that's one line high, nothing else tells the two apart.
+test "a shortage's mark is red, and one for spare sunlight is yellow" (sample: Sample) {
+  var app = App.new(sample.plan())
+  app.is_zoomed_out = true
+  var frame = Frame.new((title_width + app.plan.slots.size, 1 + grid.row_count(app.plan.value) + 4))
+  draw(edit frame, app)
+
+  var red = 0, yellow = 0
+  for run in frame.runs().join([]) {
+    if run.style.color == :red { red += run.text.count("!") }
+    if run.style.color == :yellow { yellow += run.text.count("!") }
+  }
+
+  outcomes = model.fly(sample)
+  expect yellow == outcomes.count(outcome => outcome.energy_lost > 0)
+  expect red
+    == outcomes.count(outcome => outcome.energy_missing > 0)
+      + outcomes.count(outcome => outcome.data_lost > 0)
+}
