@@ -1,7 +1,18 @@
 # Notes
 
 ## Open questions about the spec
-None.
+1. Should I be told if my plan's file is replaced or deleted after my last edit was saved? Today
+   that's only noticed at the next edit. So if a teammate overwrites it with `w` and I then quit,
+   my work is gone without a word. The exit could check, and keep a copy, but it would then also do
+   that whenever a teammate had simply carried on from my plan.
+2. Should names that look alike count as the same? Today they're compared exactly, so "Camera" and
+   "camera", the two ways to encode "é", and a mode "Off" are all allowed, as is an invisible name.
+   Refusing them would also refuse any saved plan that has them.
+3. Is the timeline for Excel or for scripts? It has no byte-order mark, which Excel needs to show
+   accents. But it has a `'` before a name such as "+X panel", which a script has to take off.
+4. Should the screen tell more things apart? At 80 columns a cell may have just three letters, so
+   "send" and "sense" differ only in color. Zoomed out, so may the `!` for a shortage and the one
+   for spare sunlight. A figure of 1,000 Wh or 1,000 GB and up may be cut short, and lose its unit.
 
 ## Rules that must always hold
 1. The battery and the memory never hold more than their capacity, or less than nothing.
