@@ -1,4 +1,5 @@
 // These tests run the real main on a simulated machine, where waiting takes no time.
+import sim
 import extra/tui
 import server/scenarios {
   HostProcess, becomes_true, read_file, run_command, set_disk_fault, start_command, wait,
@@ -200,6 +201,8 @@ test "a crash or a failing disk leaves the old plan or the new one" with scenari
 
 test "wherever a save fails, the plan is saved once the disk works again" with scenarios {
   scenarios.run(main, autostart: false, () => {
+    // Otherwise the scheduler may hold a retry for seconds after the faults are over.
+    sim.set_max_delay(100ms)
     program = start()
     simulate(() => {
       program.type_text("jjj2")
