@@ -326,6 +326,52 @@ test "a plan that's saved at the exit leaves no copy" with scenarios {
   })
 }
 
+// Makes an edit, waits until it's saved, and returns the plan that's on the screen.
+fn edit_and_save(program: HostProcess) -> Plan {
+  shown = with_row(example_plan(), 1, "022221")
+  program.type_text("jjjl22")
+  wait(1s)
+  expect saved_plan() == shown
+  shown
+}
+
+// The plan was printed and is in this file, which the message names.
+fn expect_rescued(program: HostProcess, plan: Plan, name: Str) {
+  expect read_file(name) is some(text) and json.try_decode<Plan>(text) == plan
+  expect program.terminal_output().contains(json.encode(plan))
+  expect program.stderr().contains("copied to ./{name}")
+}
+
+test "a plan whose file was replaced after its last save is kept" with scenarios {
+  scenarios.run(main, autostart: false, () => {
+    program = start()
+    older = read_file("plan.json") else panic("it was created at the start")
+    shown = edit_and_save(program)
+    write_file("plan.json", older)
+    if each(true, false) {
+      expect quit(program) == 1
+    } else {
+      program.signal(:term)
+      expect program.wait_for_exit(5s) == 143
+    }
+
+    expect read_file("plan.json") == older and program.stderr().contains("changed")
+    expect_rescued(program, shown, "unsaved-plan-1.json")
+  })
+}
+
+test "a plan whose file was deleted is kept, and the file isn't brought back" with scenarios {
+  scenarios.run(main, autostart: false, () => {
+    program = start()
+    shown = edit_and_save(program)
+    scenarios.remove_file("plan.json")
+    write_file("unsaved-plan-1.json", "notes")
+    expect quit(program) == 1 and program.stderr().contains("no such file")
+    expect read_file("plan.json") is none and read_file("unsaved-plan-1.json") == "notes"
+    expect_rescued(program, shown, "unsaved-plan-2.json")
+  })
+}
+
 test "x exports the timeline, and again after an edit" with scenarios {
   scenarios.run(main, autostart: false, () => {
     program = start()
