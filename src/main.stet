@@ -145,6 +145,13 @@ fn run_on_screen(path: Path, timeline_path: Path, edit state: State) -> ui.Endin
 fn save_at_exit(path: Path, edit state: State) {
   claim state.is_saved() or (fails and rescue(plan: old state.app.plan.value) called)
 
+  // After an edit, all is well only if the file has been read and found to hold the plan.
+  claim if succeeds and old state.app.revision != 0 {
+    last file_changes.snapshot(path: path) returned found
+      and found.bytes is some(bytes)
+      and json.decode_saved<Plan>(bytes) == old state.app.plan.value
+  }
+
   if state.is_saved() { return }
   state.save(path) catch e {
     whereabouts = rescue(state.app.plan.value)

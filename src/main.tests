@@ -5,7 +5,7 @@ import server/scenarios {
   HostProcess, becomes_true, read_file, run_command, set_disk_fault, start_command, wait,
   write_file,
 }
-import ./samples { with_row }
+import ./samples { Choice, with_row }
 
 fn screen(program: HostProcess) -> Text {
   var pane = tui.Pane.new(80, 24, 0)
@@ -252,7 +252,22 @@ test "after a failed save, someone else's change is still noticed" with scenario
 }
 
 type Happening = edits | undoes | waits | overwrites | other_writes | disk_fills | disk_recovers
-type Exit = quits | interrupts | is_terminated | hangs_up
+
+table Exit      | code: Int | unsaved_code: Int {
+  quits         | 0         | 1
+  interrupts    | 130       | 1
+  is_terminated | 143       | 143
+  hangs_up      | 129       | 129
+}
+
+fn leave(program: HostProcess, exit: Exit) {
+  match exit {
+    :quits => program.type_text("q")
+    :interrupts => program.type_text("\x03")
+    :is_terminated => program.signal(:term)
+    :hangs_up => program.signal(:hup)
+  }
+}
 
 fn plans_on_disk() -> List<Plan> {
   var found = List<Plan>()
@@ -283,13 +298,7 @@ test "however a run ends, its last edit is in a file" (happenings: List<Happenin
 
     set_disk_fault(:ok)
     press(program, "2", "Camera at 0:06:00")
-    match exit {
-      :quits => program.type_text("q")
-      :interrupts => program.type_text("\x03")
-      :is_terminated => program.signal(:term)
-      :hangs_up => program.signal(:hup)
-    }
-
+    leave(program, exit)
     expect program.wait_for_exit(5s) is not none
     scenarios.power_loss()
     expect plans_on_disk().has(edited_plan())
@@ -369,6 +378,63 @@ test "a plan whose file was deleted is kept, and the file isn't brought back" wi
     expect quit(program) == 1 and program.stderr().contains("no such file")
     expect read_file("plan.json") is none and read_file("unsaved-plan-1.json") == "notes"
     expect_rescued(program, shown, "unsaved-plan-2.json")
+  })
+}
+
+// What the user or a teammate does. A teammate's plan is on one line, unlike any that's saved.
+type Step = edits | undoes | waits | other_saves(Choice) | other_writes | other_deletes
+
+fn with_first_mode(mode: Int) -> Plan { with_row(example_plan(), 1, "{mode}") }
+
+test "an exit copies an edited plan just when its file doesn't hold it" (
+  steps: List<Step>,
+  is_readable: Bool,
+  exit: Exit,
+) with scenarios {
+  scenarios.run(main, autostart: false, () => {
+    program = start()
+    press(program, "jjj", "Camera at")
+    var edits = 0, has_edited = false, is_touched = false, left: Text? = none
+    for step in steps.first_items(8) {
+      match step {
+        :edits => {
+          program.type_text(" ")
+          (edits, has_edited) = (edits + 1, true)
+        }
+        :undoes => {
+          program.type_text("u")
+          edits = max(edits - 1, 0)
+        }
+        :waits => wait(1s)
+        :other_saves(mode) => write_file("plan.json", json.encode(with_first_mode(mode)))
+        :other_writes => write_file("plan.json", "notes")
+        :other_deletes => scenarios.remove_file("plan.json")
+      }
+
+      if step is :other_saves(_) | :other_writes | :other_deletes {
+        (is_touched, left) = (true, read_file("plan.json"))
+      }
+
+      wait(10ms)
+    }
+
+    if not is_readable {
+      scenarios.main_host().edit_disk((edit disk) => disk.denied = ["plan.json"])
+    }
+
+    leave(program, exit)
+    code = program.wait_for_exit(5s)
+    scenarios.main_host().edit_disk((edit disk) => disk.denied.clear())
+
+    shown = with_first_mode(edits % 3)
+    if is_touched { expect read_file("plan.json") == left }
+    if is_readable and not is_touched { expect saved_plan() == shown }
+    if has_edited and not (is_readable and saved_plan() == shown) {
+      expect code == exit.unsaved_code
+      expect_rescued(program, shown, "unsaved-plan-1.json")
+    } else {
+      expect code == exit.code and read_file("unsaved-plan-1.json") is none
+    }
   })
 }
 
