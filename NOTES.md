@@ -1,16 +1,12 @@
 # Notes
 
 ## Open questions about the spec
-1. Should I be told if my plan's file is replaced or deleted after my last edit was saved? Today
-   that's only noticed at the next edit. So if a teammate overwrites it with `w` and I then quit,
-   my work is gone without a word. The exit could check, and keep a copy, but it would then also do
-   that whenever a teammate had simply carried on from my plan.
-2. Should names that look alike count as the same? Today they're compared exactly, so "Camera" and
+1. Should names that look alike count as the same? Today they're compared exactly, so "Camera" and
    "camera", the two ways to encode "é", and a mode "Off" are all allowed, as is an invisible name.
    Refusing them would also refuse any saved plan that has them.
-3. Is the timeline for Excel or for scripts? It has no byte-order mark, which Excel needs to show
+2. Is the timeline for Excel or for scripts? It has no byte-order mark, which Excel needs to show
    accents. But it has a `'` before a name such as "+X panel", which a script has to take off.
-4. Should the screen tell more things apart? At 80 columns a cell may have just three letters, so
+3. Should the screen tell more things apart? At 80 columns a cell may have just three letters, so
    "send" and "sense" differ only in color. Zoomed out, so may the `!` for a shortage and the one
    for spare sunlight. A figure of 1,000 Wh or 1,000 GB and up may be cut short, and lose its unit.
 
@@ -32,6 +28,9 @@
     end of the slot that falls short. Using less before then wouldn't have helped. If it never was,
     they're counted from the start of the orbit.
 11. An edit changes only what I asked it to, and undo brings back the plan from before it.
+12. If I edited a plan, the program never exits with 0 unless the file holds the plan that I last
+    saw.
+13. Leaving never overwrites someone else's change.
 
 ## Other rules
 - All slots are the same length. Within one, everything runs at once and at a steady rate, so what
@@ -61,6 +60,10 @@
 - If a save fails, a warning stays up and it's tried again. If something else has changed the file,
   it's overwritten only after `w`. What a failed save left in the file doesn't count as someone
   else's change, and nor does the very text that's being saved.
+- After any edit in a run, even one that was undone, the exit reads the file. If it was replaced,
+  was deleted or can't be read, the plan is unsaved, and the file is left as it's found. The same
+  plan with other spacing counts as saved. The file isn't watched between edits.
+- An edit that reached the file but couldn't be synced to the disk is unsaved.
 - A plan that's still unsaved at the exit is printed as JSON, and copied to unsaved-plan-1.json in
   the working folder, or the next number that's free. The exit code is 1, unless a signal ended it.
 - To keep the arithmetic exact, a plan has at most 10,000 slots of up to an hour, and 100 pieces of

@@ -31,8 +31,13 @@ const save_interval = 500ms
 
 type Failure { message: LogLine }
 
-// `saved_revision` is the app's revision that the file holds.
-type State { app: App, file: Frozen<PlanFile>, saved_revision: Int = 0, has_conflict: Bool = false }
+type State {
+  app: App,
+  file: Frozen<PlanFile>,
+  saved_plan: Frozen<Plan>,  // as it was last opened or saved. The file may have changed since
+  saved_revision: Int = 0,   // the app's revision at that time
+  has_conflict: Bool = false,
+}
 
 // Only a save or an export changes a file.
 claim never uses files except [files.read, PlanFile.save, plan_file.save_copy, timeline.export]
@@ -58,7 +63,7 @@ fn open(path: Path) -> State {
     }
   }
 
-  State { app, file: Frozen.of(file) }
+  State { saved_plan: app.plan, app, file: Frozen.of(file) }
 }
 
 fn State.is_saved(self) -> Bool { @saved_revision == @app.revision }
@@ -75,6 +80,7 @@ fn State.save(edit self, path: Path) {
   }
 
   @file = Frozen.of(file)
+  @saved_plan = @app.plan
   @saved_revision = @app.revision
 }
 
@@ -141,9 +147,17 @@ fn run_on_screen(path: Path, timeline_path: Path, edit state: State) -> ui.Endin
   ending
 }
 
-// However the program ends, the plan is either saved, or copied and printed.
+// However the program ends, an edited plan is either in its file, or copied and printed.
 fn save_at_exit(path: Path, edit state: State) {
-  claim state.is_saved() or (fails and rescue(plan: old state.app.plan.value) called)
+  claim if fails {
+    old state.app.revision != 0 and rescue(plan: old state.app.plan.value) called
+  }
+
+  // Reading back an edit doesn't make up for a save that the disk failed.
+  claim if succeeds and old state.app.revision != 0 and not state.is_saved() {
+    old state.app.plan == old state.saved_plan
+      or any PlanFile.save failed e { e.reason is :changed }
+  }
 
   // After an edit, all is well only if the file has been read and found to hold the plan.
   claim if succeeds and old state.app.revision != 0 {
@@ -152,10 +166,22 @@ fn save_at_exit(path: Path, edit state: State) {
       and json.decode_saved<Plan>(bytes) == old state.app.plan.value
   }
 
-  if state.is_saved() { return }
-  state.save(path) catch e {
+  if state.app.revision == 0 { return }
+  {
+    save_last_edit(path, edit state)
+    plan_file.confirm(path, state.app.plan.value)
+  } catch e {
     whereabouts = rescue(state.app.plan.value)
     fail Failure { message: "can't save the plan: {e}. {whereabouts}" }
+  }
+}
+
+// Lets a failure pass if the save may not have been needed: someone else may have written the same
+// plan, or the edits were undone. Otherwise, even a file that reads as the plan may not be synced.
+fn save_last_edit(path: Path, edit state: State) {
+  if state.is_saved() { return }
+  state.save(path) catch e {
+    if e.reason is not :changed and state.app.plan != state.saved_plan { fail e }
   }
 }
 

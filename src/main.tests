@@ -381,6 +381,58 @@ test "a plan whose file was deleted is kept, and the file isn't brought back" wi
   })
 }
 
+test "a run with no edit makes no copy, whatever became of the file" with scenarios {
+  scenarios.run(main, autostart: false, () => {
+    program = start()
+    press(program, "jjl", "Computer at 0:06:00")
+    write_file("plan.json", "notes")
+    expect quit(program) == 0 and read_file("plan.json") == "notes" and plans_on_disk().is_empty()
+  })
+}
+
+test "an edit that was undone still counts as one" with scenarios {
+  scenarios.run(main, autostart: false, () => {
+    program = start()
+    program.type_text("jjj2u")
+    wait(1s)
+    write_file("plan.json", "notes")
+    expect quit(program) == 1 and read_file("plan.json") == "notes"
+    expect_rescued(program, example_plan(), "unsaved-plan-1.json")
+  })
+}
+
+test "a file that holds the same plan with other spacing needs no copy" with scenarios {
+  scenarios.run(main, autostart: false, () => {
+    program = start()
+    shown = edit_and_save(program)
+    write_file("plan.json", json.encode(shown))
+    program.type_text(each("", "ur"))
+    expect quit(program) == 0 and plans_on_disk() == [shown]
+    expect read_file("plan.json") == json.encode(shown)
+  })
+}
+
+test "an edit that couldn't be saved needs no copy once it's undone" with scenarios {
+  scenarios.run(main, autostart: false, () => {
+    program = start()
+    shown = if each(true, false) { edit_and_save(program) } else { example_plan() }
+    set_disk_fault(:full)
+    press(program, "0", "Not saved")
+    program.type_text("u")
+    expect quit(program) == 0 and saved_plan() == shown
+  })
+}
+
+test "a plan that's in its file but couldn't be synced is unsaved" with scenarios {
+  scenarios.run(main, autostart: false, () => {
+    program = start()
+    set_disk_fault(:error_after(1))
+    press(program, "jjj2", "Not saved")
+    expect quit(program) == 1 and saved_plan() == edited_plan()
+    expect program.terminal_output().contains(json.encode(edited_plan()))
+  })
+}
+
 // What the user or a teammate does. A teammate's plan is on one line, unlike any that's saved.
 type Step = edits | undoes | waits | other_saves(Choice) | other_writes | other_deletes
 

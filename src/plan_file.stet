@@ -53,6 +53,13 @@ fn PlanFile.recognize_own_work(edit self, path: Path, bytes: [u8]) {
 // Returns a PlanFile whose next save may replace whatever the file holds now.
 pub fn PlanFile.as_it_is(path: Path) -> PlanFile { PlanFile { known: regular_file.snapshot(path) } }
 
+// Fails, with the reason, unless opening the file would give this plan.
+pub fn confirm(path: Path, plan: Plan) {
+  bytes = regular_file.snapshot(path).bytes else fail io.error(path, :missing)
+  held = json.decode_saved<Plan>(bytes) catch _ { fail io.error(path, :changed) }
+  if held != plan { fail io.error(path, :changed) }
+}
+
 // Saves the plan in the working folder, under the first name that's free, and returns that name.
 pub fn save_copy(plan: Plan) -> Path {
   claim before io.save_new(_, written, _) { json.means_as_saved(written, plan) }
