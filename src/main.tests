@@ -381,6 +381,17 @@ test "a plan whose file was deleted is kept, and the file isn't brought back" wi
   })
 }
 
+test "a copy doesn't bring back a deleted plan that had a copy's name" with scenarios {
+  scenarios.run(main, autostart: false, () => {
+    program = start(each("", "./", "/here/") + "unsaved-plan-1.json")
+    program.type_text("jjj2")
+    wait(1s)
+    scenarios.remove_file("unsaved-plan-1.json")
+    expect quit(program) == 1 and read_file("unsaved-plan-1.json") is none
+    expect_rescued(program, edited_plan(), "unsaved-plan-2.json")
+  })
+}
+
 test "a run with no edit makes no copy, whatever became of the file" with scenarios {
   scenarios.run(main, autostart: false, () => {
     program = start()
