@@ -65,7 +65,8 @@
   plan with other spacing counts as saved. The file isn't watched between edits.
 - An edit that reached the file but couldn't be synced to the disk is unsaved.
 - A plan that's still unsaved at the exit is printed as JSON, and copied to unsaved-plan-1.json in
-  the working folder, or the next number that's free. The exit code is 1, unless a signal ended it.
+  the working folder, or the next number that's free and isn't the plan's own file. The exit code is
+  1, unless a signal ended it.
 - To keep the arithmetic exact, a plan has at most 10,000 slots of up to an hour, and 100 pieces of
   equipment. Numbers go up to 10,000 W, 1,000,000 Wh and 1,000,000 kB/s, with three decimals, and
   100,000,000 MB, with six.

@@ -171,7 +171,7 @@ fn save_at_exit(path: Path, edit state: State) {
     save_last_edit(path, edit state)
     plan_file.confirm(path, state.app.plan.value)
   } catch e {
-    whereabouts = rescue(state.app.plan.value)
+    whereabouts = rescue(state.app.plan.value, path)
     fail Failure { message: "can't save the plan: {e}. {whereabouts}" }
   }
 }
@@ -187,14 +187,14 @@ fn save_last_edit(path: Path, edit state: State) {
 
 // Returns where the plan can now be found. The disk may be full or the terminal gone, so it tries
 // both. The copy comes first, since printing on a closed terminal may end the program.
-fn rescue(plan: Plan) -> LogLine {
+fn rescue(plan: Plan, path: Path) -> LogLine {
   claim Console.print called
   claim before Console.print(text) {
     json.means_as_saved(text.bytes, plan) and plan_file.save_copy(plan: plan) called
   }
 
   whereabouts: LogLine = {
-    copy_path = plan_file.save_copy(plan)
+    copy_path = plan_file.save_copy(plan, path)
     "It's printed above, and copied to {copy_path.display()}."
   } catch e {
     "It's printed above, but it couldn't be copied: {e}"

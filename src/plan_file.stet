@@ -61,20 +61,23 @@ pub fn confirm(path: Path, plan: Plan) {
 }
 
 // Saves the plan in the working folder, under the first name that's free, and returns that name.
-pub fn save_copy(plan: Plan) -> Path {
+// The name of its own file, `original`, is never free, since a deleted file has to stay deleted.
+pub fn save_copy(plan: Plan, original: Path) -> Path {
   claim before io.save_new(_, written, _) { json.means_as_saved(written, plan) }
   claim if succeeds { io.save_new returned _ }
-  claim never uses files except [io.save_new]
+  claim never uses files except [io.is_within, io.save_new]
 
   bytes = file_bytes(plan)
-  var number = 1
+  var number = 0
   loop {
+    number += 1
     path: Path = "unsaved-plan-{number}.json"
-    io.save_new(path, bytes) catch io.Error { reason: :exists, .. } {
-      number += 1
-      continue
-    }
 
+    // Unlike `is_same_file`, this works for a missing file. A path that can't be followed mustn't
+    // stop the copy.
+    is_original = io.is_within(original, path) catch _ { false }
+    if is_original { continue }
+    io.save_new(path, bytes) catch io.Error { reason: :exists, .. } { continue }
     return path
   }
 }
