@@ -146,3 +146,19 @@ test "zoomed out, the tenth mode doesn't pass for the first" {
   var driver = Driver.new(plan)
   expect line_of(driver.press("zjj199h "), "Computer").starts_with("Computer 19+1")
 }
+
+test "a row whose modes would look the same shows their numbers" {
+  var plan = example_plan()
+  plan.change_equipment(1, (edit item) => {
+    item.replace_mode(1, Mode { ..item.modes[1], name: "photo low" })
+    item.replace_mode(2, Mode { ..item.modes[2], name: "photo high" })
+  })
+
+  var driver = Driver.new(plan)
+  screen = driver.press("")
+  expect line_of(screen, "Camera") == "Camera · · 1:p 2:p 2:p 1:p{" ·".repeat(10)}"
+  expect line_of(screen, "Heater") == "Heater{" ·".repeat(11)} low low hig hig low"
+
+  driver.session.resize((160, 24))
+  expect line_of(driver.press(""), "Camera").starts_with("Camera · · photo lo photo hi photo hi")
+}
