@@ -1,6 +1,7 @@
 import ./equipment { Mode }
 import ./example { example_plan }
 import ./model
+import ./plan { Plan }
 import ./samples { Sample }
 
 const slots_in_view = 3
@@ -80,6 +81,62 @@ test "a number in a zoomed-out cell is its mode, however many modes there are" (
   expect (cell == "·") == (chosen == 0) and not cell.is_empty()
   if cell.to_int() is some(number) { expect number == chosen }
   if 1 <= chosen <= 9 { expect cell == "{chosen}" }
+}
+
+// Returns a plan of one slot, whose first piece of equipment has these modes after off and run.
+fn plan_with_modes(names: [Text]) -> Plan {
+  var plan = example_plan()
+  plan.resize(1)
+  plan.change_equipment(
+    0,
+    (edit item) => for name in names {
+      item.add_mode(Mode { name, watts: 0, kilobytes_per_second: 0 })
+    },
+  )
+
+  plan
+}
+
+// Returns what that equipment's cell shows in this mode.
+fn mode_cell(plan: Plan, mode: Size, width: Size) -> Text {
+  var app = App.new(plan)
+  app.move_to(2, 0)
+  app.type_choice(mode)
+  var frame = Frame.new((title_width + width, 20))
+  draw(edit frame, app)
+  frame.text().lines()[3].trim_prefix("Computer").trim()
+}
+
+// Any two of these make a name, so that many are alike, or look like off or like a number.
+const name_starts: [Str] = ["photo", "pho", "a", "off", "run", "·", "望遠", "望", "2:p", "+"]
+const name_ends: [Str] = ["", "s", " low", " high", "  x", "鏡"]
+
+test "no two modes look the same, and only a row that needs numbers has them" (
+  picks: List<(u8, u8)>,
+) {
+  var names: List<Text> = ["off", "run"]
+  for (start, end) in picks.first_items(11) {
+    names.push_unique(name_starts[start % name_starts.size] + name_ends[end % name_ends.size])
+  }
+
+  width = each(min_cell_width..=max_cell_width)
+  plan = plan_with_modes(names[2..])
+  cells = List.filled_by(names.size, mode => mode_cell(plan, mode, width))
+  expect Set.of(cells).size == names.size
+
+  var named: List<Text> = ["·"], numbered: List<Text> = ["·"]
+  for mode in 1..names.size {
+    named.push(fitted(names[mode], width - 1).trim())
+    numbered.push(fitted("{mode}:{names[mode]}", width - 1).trim())
+  }
+
+  expect cells == if Set.of(named).size == names.size { named } else { numbered }
+}
+
+test "a mode's number is never cut short" {
+  plan = plan_with_modes(List.filled_by(999, at => "level {at}"))
+  expect [9, 10, 999, 1000].map(mode => mode_cell(plan, mode, 4)) == ["9:l", "10:", "999", "+"]
+  expect mode_cell(plan, 1000, 5) == "1000"
 }
 
 // Zoomed out, with a bar that's one line high, nothing else tells the two apart.
