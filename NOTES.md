@@ -6,9 +6,9 @@
    Refusing them would also refuse any saved plan that has them.
 2. Is the timeline for Excel or for scripts? It has no byte-order mark, which Excel needs to show
    accents. But it has a `'` before a name such as "+X panel", which a script has to take off.
-3. Should the screen tell more things apart? At 80 columns a cell may have just three letters, so
-   "send" and "sense" differ only in color. Zoomed out, so may the `!` for a shortage and the one
-   for spare sunlight. A figure of 1,000 Wh or 1,000 GB and up may be cut short, and lose its unit.
+3. Should the screen tell more things apart? Zoomed out, the `!` for a shortage and the one for
+   spare sunlight may differ only in color.
+   A figure of 1,000 Wh or 1,000 GB and up may be cut short, and lose its unit.
 
 ## Rules that must always hold
 1. The battery and the memory never hold more than their capacity, or less than nothing.
@@ -46,6 +46,10 @@
 - Every piece of equipment has the mode "off", which uses nothing and can't be changed. Deleting
   another mode turns its slots off. A mode after the ninth is reached with Space, and is shown as
   `+` when zoomed out.
+- If any two modes of a piece, in use or not, would have the same cell text at the present width,
+  that row shows each mode's number, a colon and its name, cut to fit. If the number doesn't fit,
+  the cell is just `+`. Off is always `·`, so it clashes with a mode named "·" but not with
+  "offline". Zoomed-out cells show only the number.
 - A key with Alt runs no command. A key that follows Esc within 50 ms counts as one with Alt.
 - Two pieces of equipment can't share a name, and nor can two modes of one piece.
 - Changing the number of slots drops them from the end, or adds dark ones with everything off.

@@ -36,9 +36,12 @@ fn Columns.left_of(self, slot: Size) -> Int { title_width + (slot - @slots.first
 // A narrow cell has no room for a word or a percentage.
 fn Columns.is_narrow(self) -> Bool { @width < min_cell_width }
 
-// Fills a slot's cell with the text, and leaves a gap before the next cell if there's room.
+// This leaves a gap before the next cell, if there's room.
+fn Columns.text_width(self) -> Size { max(@width - 1, 1) }
+
+// Fills a slot's cell with the text.
 fn Columns.put(self, edit frame: Frame, slot: Size, line: Int, text: Str, style: Style) {
-  frame.put(@left_of(slot), line, fitted(text, max(@width - 1, 1)), style)
+  frame.put(@left_of(slot), line, fitted(text, @text_width()), style)
 }
 
 // Cuts or pads the text to this many columns. A cell is too narrow to spend one on an ellipsis.
@@ -103,25 +106,49 @@ fn draw_row(edit frame: Frame, app: App, columns: Columns, position: Size, line:
   title = tui.truncate(row.title(app.plan.value), title_width - 1)
   frame.put(0, line, title, Style { bold: is_current })
 
-  choices = row.choices(app.plan.value)
+  texts = cell_texts(row.choices(app.plan.value), columns)
   for slot in columns.slots.first..columns.slots.end {
     choice = row.choice_in(app.plan.value, slot)
-    text: Text = if choice == 0 {
-      "·"
-    } else if columns.is_narrow() {
-      if choice <= 9 { "{choice}" } else { "+" }  // There's only room for one digit.
-    } else {
-      choices[choice]
-    }
-
     style = if is_current and slot == app.slot {
       Style { reverse: true, bold: true }
     } else {
       cell_style(row, choice)
     }
 
-    columns.put(edit frame, slot, line, text, style)
+    columns.put(edit frame, slot, line, texts[choice], style)
   }
+}
+
+// Returns what a cell shows for each of a row's choices. That's its name, unless there's no room
+// for names, or two would look the same.
+fn cell_texts(names: [Text], columns: Columns) -> List<Text> {
+  width = columns.text_width()
+  var texts = copy names
+  texts[0] = "·"
+  if not columns.is_narrow() and all_look_different(texts, width) { return texts }
+
+  for choice in 1..names.size {
+    texts[choice] = if columns.is_narrow() {
+      if choice <= 9 { "{choice}" } else { "+" }  // There's only room for one digit.
+    } else if "{choice}".size <= width {
+      "{choice}:{names[choice]}"
+    } else {
+      "+"
+    }
+  }
+
+  texts
+}
+
+// Compares the texts as they're drawn, since a frame leaves out characters that have no width.
+fn all_look_different(texts: [Text], width: Size) -> Bool {
+  drawn = texts.map(text => {
+    var cell = Frame.new((width, 1))
+    cell.put(0, 0, fitted(text, width), Style {})
+    cell.text()
+  })
+
+  Set.of(drawn).size == texts.size
 }
 
 fn cell_style(row: Row, choice: Size) -> Style {

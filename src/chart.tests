@@ -109,7 +109,7 @@ fn mode_cell(plan: Plan, mode: Size, width: Size) -> Text {
 
 // Any two of these make a name, so that many are alike, or look like off or like a number.
 const name_starts: [Str] = ["photo", "pho", "a", "off", "run", "·", "望遠", "望", "2:p", "+"]
-const name_ends: [Str] = ["", "s", " low", " high", "  x", "鏡"]
+const name_ends: [Str] = ["", "s", " low", " high", "  x", "鏡", "\u{200b}"]
 
 test "no two modes look the same, and only a row that needs numbers has them" (
   picks: List<(u8, u8)>,
@@ -126,11 +126,16 @@ test "no two modes look the same, and only a row that needs numbers has them" (
 
   var named: List<Text> = ["·"], numbered: List<Text> = ["·"]
   for mode in 1..names.size {
-    named.push(fitted(names[mode], width - 1).trim())
-    numbered.push(fitted("{mode}:{names[mode]}", width - 1).trim())
+    visible = names[mode].replace("\u{200b}", "")
+    named.push(fitted(visible, width - 1).trim())
+    numbered.push(fitted("{mode}:{visible}", width - 1).trim())
   }
 
   expect cells == if Set.of(named).size == names.size { named } else { numbered }
+}
+
+test "an invisible character doesn't tell two modes apart" {
+  expect mode_cell(plan_with_modes(["\u{200b}run"]), 2, 4) == "2:r"
 }
 
 test "a mode's number is never cut short" {
