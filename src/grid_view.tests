@@ -162,3 +162,35 @@ test "a row whose modes would look the same shows their numbers" {
   driver.session.resize((160, 24))
   expect line_of(driver.press(""), "Camera").starts_with("Camera · · photo lo photo hi photo hi")
 }
+
+// Returns the numbers of the slots that have this mark, when each is one column wide.
+fn marked_slots(screen: Str, mark: Char) -> List<Int> {
+  var slots = List<Int>()
+  for line in screen.lines() {
+    for column, char in line.char_list() {
+      if char == mark { slots.push(column - 12) }
+    }
+  }
+
+  slots
+}
+
+test "spare sunlight doesn't look like a shortage, zoomed out or in the table" {
+  coarse = example_plan()
+  var plan = copy coarse
+  plan.satellite = Satellite { ..plan.satellite, battery_watt_hours: 0.5, start_watt_hours: 0.5 }
+  plan.slot_seconds = 90
+  plan.resize(64)
+  for slot in 0..64 { plan.set_slot(slot, coarse.slots[slot / 4]) }
+  for row, item in coarse.equipment {
+    plan = with_row(plan, row, item.schedule.map(mode => "{mode}".repeat(4)).join(""))
+  }
+
+  var driver = Driver.new(plan)
+  screen = driver.press("z")
+  expect marked_slots(screen, '~') == List.filled_by(28, at => 1 + at)
+  expect marked_slots(screen, '!') == List.filled_by(9, at => 56 + at)
+  expect line_of(screen, " ".repeat(13) + "Charge")
+    == "Charge Sun lost Missing Stored Sent Data lost"
+  expect line_of(screen, "Whole") == "Whole orbit 0 Wh 1.44 Wh 0.4 Wh 212 kB 3.456 MB 0 B"
+}
