@@ -10,7 +10,8 @@ const slots_in_view = 3
 fn column_of(take app: App, slot: Size, width: Size) -> List<Text> {
   app.move_to(0, slot)
   app.is_zoomed_out = width < min_cell_width
-  in_view = min(slots_in_view, app.plan.slots.size)
+  can_scroll = width == 1 or width == min_cell_width  // Cells only widen once the orbit fits.
+  in_view = if can_scroll { min(slots_in_view, app.plan.slots.size) } else { app.plan.slots.size }
   first = (slot - 1).clamp(0, app.plan.slots.size - in_view)
   left = title_width + (slot - first) * width
 
@@ -31,16 +32,17 @@ fn height(bar: [Text]) -> Int {
 
 test "each slot's column has its own modes and marks, however it's scrolled" (sample: Sample) {
   app = App.new(sample.plan())
+  width = each(1..min_cell_width)
   for at, outcome in model.fly(sample) {
     slot = sample.slots()[at]
-    column = column_of(app, at, 1)
+    column = column_of(app, at, width)
     expect (column[0] == "1") == slot.is_sunlit and (column[1] == "1") == slot.is_pass
     for row in 0..sample.equipment().size {
       expect column[2 + row] == ["·", "1", "2"][slot.modes[row]]
     }
 
     [_, battery_top, battery_bottom, _, memory_top, _] = column.last_items(6) else panic("six")
-    expect (battery_top == "!") == (outcome.energy_lost > 0)
+    expect (battery_top == "~") == (outcome.energy_lost > 0)
     expect (battery_bottom == "!") == (outcome.energy_missing > 0)
     expect (memory_top == "!") == (outcome.data_lost > 0)
   }
@@ -144,8 +146,8 @@ test "a mode's number is never cut short" {
   expect mode_cell(plan, 1000, 5) == "1000"
 }
 
-// Zoomed out, with a bar that's one line high, nothing else tells the two apart.
-test "a shortage's mark is red, and one for spare sunlight is yellow" (sample: Sample) {
+// With a bar that's one line high, their places don't tell the two apart.
+test "only a shortage is marked !, in red, and spare sunlight is a yellow ~" (sample: Sample) {
   var app = App.new(sample.plan())
   app.is_zoomed_out = true
   var frame = Frame.new((title_width + app.plan.slots.size, 1 + grid.row_count(app.plan.value) + 4))
@@ -154,10 +156,11 @@ test "a shortage's mark is red, and one for spare sunlight is yellow" (sample: S
   var red = 0, yellow = 0
   for run in frame.runs().join([]) {
     if run.style.color == :red { red += run.text.count("!") }
-    if run.style.color == :yellow { yellow += run.text.count("!") }
+    if run.style.color == :yellow { yellow += run.text.count("~") }
   }
 
   outcomes = model.fly(sample)
+  expect frame.text().count("!") == red
   expect yellow == outcomes.count(outcome => outcome.energy_lost > 0)
   expect red
     == outcomes.count(outcome => outcome.energy_missing > 0)
