@@ -6,8 +6,7 @@
    Refusing them would also refuse any saved plan that has them.
 2. Is the timeline for Excel or for scripts? It has no byte-order mark, which Excel needs to show
    accents. But it has a `'` before a name such as "+X panel", which a script has to take off.
-3. Should the screen tell more things apart? Zoomed out, the `!` for a shortage and the one for
-   spare sunlight may differ only in color.
+3. Should the screen tell more things apart?
    A figure of 1,000 Wh or 1,000 GB and up may be cut short, and lose its unit.
 
 ## Rules that must always hold
@@ -43,6 +42,8 @@
   the start of the orbit counts as one. Equal ones are in the order of the grid, with that data
   last. A percentage is a share of all the contributors, shown or not.
 - A gauge shows 0% only when it's empty, and 100% only when it's full.
+- Where a cell is too narrow for a word, spare sunlight is marked `~` and a shortage `!`. The table
+  heads the two losses "Sun lost" and "Data lost".
 - Every piece of equipment has the mode "off", which uses nothing and can't be changed. Deleting
   another mode turns its slots off. A mode after the ninth is reached with Space, and is shown as
   `+` when zoomed out.

@@ -220,17 +220,18 @@ fn draw_loss(
   bottom: Int,
 ) {
   alarm = Style { color: :red, bold: true, reverse: true }
-  (word, line, style) = match resource {
-    :power if outcome.energy_missing > 0 => ("FLAT", bottom, alarm)
-    :power if outcome.energy_lost > 0 => ("lost", top, Style { color: :yellow, reverse: true })
-    :memory if outcome.data_lost > 0 => ("LOST", top, alarm)
+  spare = Style { color: :yellow, reverse: true }
+  (word, mark, line, style) = match resource {
+    :power if outcome.energy_missing > 0 => ("FLAT", "!", bottom, alarm)
+    :power if outcome.energy_lost > 0 => ("lost", "~", top, spare)
+    :memory if outcome.data_lost > 0 => ("LOST", "!", top, alarm)
     else => return
   }
 
   frame.put(
     columns.left_of(slot),
     line,
-    fitted(if columns.is_narrow() { "!" } else { word }, columns.width),
+    fitted(if columns.is_narrow() { mark } else { word }, columns.width),
     style,
   )
 }

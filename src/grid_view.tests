@@ -69,7 +69,7 @@ test "slots that lose energy or data, or run out, are marked" {
   var driver = Driver.new(plan)
   screen = driver.press("")
   expect line_of(screen, "of 0.5 Wh").starts_with("of 0.5 Wh {"lost".repeat(7)}")
-  expect screen.count("lost") == 7
+  expect screen.count("lost") == 7 + 2  // Two are in the table's headings.
   expect line_of(screen, "of 4 MB").contains("LOST".repeat(3))
   expect screen.count("FLAT") == 3
 }

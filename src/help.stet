@@ -15,9 +15,9 @@ const lines: [(Str, Str)] = [
   ("q", "quit. The plan is saved as it changes"),
   ("", ""),
   ("Charge, Memory", "how full each is at the end of the slot"),
-  ("lost", "sunlight that didn't fit in the battery"),
-  ("FLAT", "a shortage: the battery ran out"),
-  ("LOST", "a shortage: data didn't fit in the memory"),
+  ("lost, ~", "sunlight that didn't fit in the battery"),
+  ("FLAT, !", "a shortage: the battery ran out"),
+  ("LOST, !", "a shortage: data didn't fit in the memory"),
 ]
 
 pub fn show(edit is_open: Bool) {

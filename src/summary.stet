@@ -16,7 +16,7 @@ const bad = Style { color: :red, bold: true }
 pub fn show_figures(app: App) {
   forecast = app.forecast.value
   outcome = forecast.outcomes[app.slot]
-  line("", ["Charge", "Lost", "Missing", "Stored", "Sent", "Lost"], Style { dim: true })
+  line("", ["Charge", "Sun lost", "Missing", "Stored", "Sent", "Data lost"], Style { dim: true })
   line("Orbit start", [
     energy_text(forecast.start.charge),
     "",
