@@ -1,8 +1,10 @@
 import ./driver { Driver, line_of }
+import ./equipment { Equipment, Mode }
 import ./example { example_plan }
 import ./model
-import ./plan { Satellite }
+import ./plan { Plan, Satellite }
 import ./samples { Sample, with_row }
+import ./units { WattHours }
 
 test "the figures are for the slot at the cursor, and for the orbit" {
   var driver = Driver.new()
@@ -113,4 +115,39 @@ test "the screen calls a plan repeatable just when the model does" (sample: Samp
     expect reason.contains("less charge") == is_drained
     expect reason.contains("less free memory") == is_filled
   }
+}
+
+fn with_full_battery(size: WattHours) -> Plan {
+  var plan = example_plan()
+  plan.satellite = Satellite { ..plan.satellite, battery_watt_hours: size, start_watt_hours: size }
+  plan
+}
+
+// Adds a piece of equipment that's in this mode in every slot.
+fn add_running(edit plan: Plan, is_radio: Bool, mode: Mode) {
+  var item = Equipment.new(mode.name, is_radio, plan.slots.size)
+  item.add_mode(mode)
+  for slot in 0..plan.slots.size { item.set_mode_in(slot, 1) }
+  plan.add_equipment(item)
+}
+
+test "a figure that doesn't fit gives up decimals, and keeps its unit" {
+  var driver = Driver.new(with_full_battery(1234.567))
+  screen = driver.press("")
+  expect screen.contains("of 1234.6 Wh")
+  expect line_of(screen, "Orbit start") == "Orbit start 1234.57 Wh 500 kB"
+  expect line_of(screen, "Whole").starts_with("Whole orbit 1233.67 Wh ")
+  expect line_of(screen, "Not") == "Not repeatable: the orbit ends with 0.9 Wh less charge."
+}
+
+test "a figure that can't fit is ###, until the screen is wider" {
+  var plan = Plan.new(Satellite { ..example_plan().satellite, start_watt_hours: 0 }, 3600, 10_000)
+  add_running(edit plan, false, Mode { name: "heat", watts: 10_000, kilobytes_per_second: 0 })
+  var driver = Driver.new(plan)
+  screen = driver.press("")
+  expect line_of(screen, "Slot 1 ") == "Slot 1 0 Wh 0 Wh 10000 Wh 500 kB 0 B 0 B"
+  expect line_of(screen, "Whole") == "Whole orbit 0 Wh 0 Wh ### 500 kB 0 B 0 B"
+
+  driver.session.resize((160, 24))
+  expect line_of(driver.press(""), "Whole") == "Whole orbit 0 Wh 0 Wh 100000000 Wh 500 kB 0 B 0 B"
 }
