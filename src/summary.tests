@@ -2,9 +2,10 @@ import ./driver { Driver, line_of }
 import ./equipment { Equipment, Mode }
 import ./example { example_plan }
 import ./model
-import ./plan { Plan, Satellite }
+import ./plan { Plan, Satellite, Slot }
 import ./samples { Sample, with_row }
-import ./units { WattHours }
+import ./shortage { Resource }
+import ./units { KilobytesPerSecond, SlotSeconds, WattHours, Watts }
 
 test "the figures are for the slot at the cursor, and for the orbit" {
   var driver = Driver.new()
@@ -150,4 +151,69 @@ test "a figure that can't fit is ###, until the screen is wider" {
 
   driver.session.resize((160, 24))
   expect line_of(driver.press(""), "Whole") == "Whole orbit 0 Wh 0 Wh 100000000 Wh 500 kB 0 B 0 B"
+}
+
+// What this many columns should show of an amount, worked out from the rule.
+fn expected_figure(resource: Resource, amount: Int, width: Int) -> Text {
+  (unit, size) = match resource {
+    :power => ("Wh", 3_600_000)
+    :memory if amount < 1000 => ("B", 1)
+    :memory if amount < 1_000_000 => ("kB", 1000)
+    :memory if amount < 1_000_000_000 => ("MB", 1_000_000)
+    :memory => ("GB", 1_000_000_000)
+  }
+
+  if resource is :power and 0 < amount < 1800 { return "<0.001 Wh" }
+  for scale in [1000, 100, 10, 1] {
+    steps = amount / size * scale + (amount % size * scale * 2 + size) / (size * 2)
+    var number = "{steps / scale}.{(steps % scale * 1000 / scale).zero_pad(3)}"
+    while number.ends_with("0") { _ = number.pop() }
+    text = "{number.trim_suffix(".")} {unit}"
+    if text.size <= width { return text }
+  }
+
+  "###"
+}
+
+test "from 80 columns up, each figure is whole, and as exact as its room allows" (
+  satellite: Satellite,
+  seconds: SlotSeconds,
+  more_slots: u8,
+  items: List<(Bool, Watts, KilobytesPerSecond)>,
+) {
+  var plan = Plan.new(satellite, seconds, 1 + Int(more_slots))
+  for at in 0..plan.slots.size / 2 { plan.set_slot(at, Slot { is_sunlit: true, is_pass: true }) }
+  for at, (is_radio, watts, kilobytes_per_second) in items.first_items(4) {
+    add_running(edit plan, is_radio, Mode { name: "unit {at}", watts, kilobytes_per_second })
+  }
+
+  columns = each(80, 81, 83, 90, 100, 160)
+  var driver = Driver.new(plan, (columns, 24))
+  lines = driver.press("").lines().map(one => one.pad_end(columns + 1))
+  forecast = driver.app.forecast.value
+  expect lines.filter(one => one.starts_with("of ")).map(one => "{one.first_bytes(13).trim()}") == [
+    "of {expected_figure(:power, forecast.capacity.charge, 9)}",
+    "of {expected_figure(:memory, forecast.capacity.stored, 9)}",
+  ]
+
+  top = lines.find_where(one => one.contains("Sun lost")) else panic("no table")
+  headings = ["Charge", "Sun lost", "Missing", "Stored", "Sent", "Data lost"]
+  edges = headings.filter_map(heading => lines[top].find_bytes(heading)) + [columns + 1]
+  for row, count in [0, 1, plan.slots.size] {
+    flown = forecast.outcomes[..count]
+    end = flown.last()?.after else forecast.start
+    amounts = [
+      end.charge,
+      flown.sum(one => one.energy_lost),
+      flown.sum(one => one.energy_missing),
+      end.stored,
+      flown.sum(one => one.sent),
+      flown.sum(one => one.data_lost),
+    ]
+    for at, amount in amounts {
+      if count == 0 and at % 3 != 0 { continue }  // The start has no totals.
+      cell = lines[top + 1 + row].char_list()[edges[at]..edges[at + 1] - 1].map(char => "{char}")
+      expect cell.join("").trim() == expected_figure(Resource.all[at / 3], amount, cell.size)
+    }
+  }
 }
