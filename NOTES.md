@@ -6,8 +6,6 @@
    Refusing them would also refuse any saved plan that has them.
 2. Is the timeline for Excel or for scripts? It has no byte-order mark, which Excel needs to show
    accents. But it has a `'` before a name such as "+X panel", which a script has to take off.
-3. Should the screen tell more things apart?
-   A figure of 1,000 Wh or 1,000 GB and up may be cut short, and lose its unit.
 
 ## Rules that must always hold
 1. The battery and the memory never hold more than their capacity, or less than nothing.
@@ -30,6 +28,8 @@
 12. If I edited a plan, the program never exits with 0 unless the file holds the plan that I last
     saw.
 13. Leaving never overwrites someone else's change.
+14. At 80 columns or more, no amount of energy or data in the table or on a gauge is shown cut
+    short.
 
 ## Other rules
 - All slots are the same length. Within one, everything runs at once and at a steady rate, so what
@@ -44,6 +44,10 @@
 - A gauge shows 0% only when it's empty, and 100% only when it's full.
 - Where a cell is too narrow for a word, spare sunlight is marked `~` and a shortage `!`. The table
   heads the two losses "Sun lost" and "Data lost".
+- At 80 columns or more, a figure in the table or a gauge's capacity that doesn't fit gives up as
+  few decimals as it must. It's rounded half up from the exact amount, and keeps its unit. If it
+  doesn't fit with no decimals, it's `###`. A capacity has nine columns however wide the screen is.
+  On a narrower screen, a figure is cut and ends in `…`. The verdict's figures are never shortened.
 - Every piece of equipment has the mode "off", which uses nothing and can't be changed. Deleting
   another mode turns its slots off. A mode after the ninth is reached with Space, and is shown as
   `+` when zoomed out.

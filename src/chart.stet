@@ -4,7 +4,7 @@ import ./app { App }
 import ./budget { Level, Outcome }
 import ./grid { Row }
 import ./shortage { Resource }
-import ./units { clock_text, gauge }
+import ./units { clock_text, figure_room, gauge }
 
 const title_width = 13
 
@@ -188,7 +188,8 @@ fn draw_gauge(
 ) {
   capacity = held(resource, app.forecast.capacity)
   frame.put(0, top, gauge_title(resource), Style { color: gauge_color(resource), bold: true })
-  frame.put(0, top + 1, tui.truncate("of {resource.amount_text(capacity)}", title_width - 1), muted)
+  size = resource.amount_text(capacity, figure_room(frame.columns, title_width - 1 - "of ".size))
+  frame.put(0, top + 1, tui.truncate("of {size}", title_width - 1), muted)
 
   for slot in columns.slots.first..columns.slots.end {
     outcome = app.forecast.outcomes[slot]

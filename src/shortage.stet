@@ -137,10 +137,10 @@ pub fn Resource.shortfall(self, outcome: Outcome) -> Int {
   }
 }
 
-pub fn Resource.amount_text(self, amount: Int) -> Text {
+pub fn Resource.amount_text(self, amount: Int, room: Size? = none) -> Text {
   match self {
-    :power => energy_text(amount)
-    :memory => data_text(amount)
+    :power => energy_text(amount, room)
+    :memory => data_text(amount, room)
   }
 }
 

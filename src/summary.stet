@@ -4,8 +4,8 @@ import extra/tui { Style }
 import ./app { App }
 import ./budget { Level, Outcome }
 import ./forecast { Forecast }
-import ./shortage { Shortage, shortages_in }
-import ./units { clock_text, data_text, energy_text, gauge }
+import ./shortage { Resource, Shortage, shortages_in }
+import ./units { clock_text, data_text, energy_text, figure_room, gauge }
 import ./verdict { judge }
 
 const contributors_shown = 3
@@ -13,39 +13,54 @@ const contributors_shown = 3
 const good = Style { color: :green, bold: true }
 const bad = Style { color: :red, bold: true }
 
+const headings: [Str] = ["Charge", "Sun lost", "Missing", "Stored", "Sent", "Data lost"]
+
+data Figure { resource: Resource, amount: Int }
+
+fn of_energy(amount: Int) -> Figure { Figure { resource: :power, amount } }
+fn of_data(amount: Int) -> Figure { Figure { resource: :memory, amount } }
+
 pub fn show_figures(app: App) {
   forecast = app.forecast.value
+  start = forecast.start
   outcome = forecast.outcomes[app.slot]
-  line("", ["Charge", "Sun lost", "Missing", "Stored", "Sent", "Data lost"], Style { dim: true })
-  line("Orbit start", [
-    energy_text(forecast.start.charge),
-    "",
-    "",
-    data_text(forecast.start.stored),
-    "",
-    "",
-  ])
-  line("Slot {app.slot + 1}", figures(outcome.after, [outcome]))
-  line("Whole orbit", figures(forecast.end(), forecast.outcomes))
+  rows: List<(Text, List<Figure?>)> = [
+    ("Orbit start", [of_energy(start.charge), none, none, of_data(start.stored), none, none]),
+    ("Slot {app.slot + 1}", figures(outcome.after, [outcome])),
+    ("Whole orbit", figures(forecast.end(), forecast.outcomes)),
+  ]
+
+  line("", Style { dim: true }, (column, _) => headings[column])
+  for (title, cells) in rows {
+    line(title, Style {}, (column, room) => {
+      figure = cells[column] else return ""
+      figure.resource.amount_text(figure.amount, room)
+    })
+  }
 }
 
 // Returns the levels at the end of these slots, and the totals over them.
-fn figures(end: Level, outcomes: [Outcome]) -> List<Text> {
+fn figures(end: Level, outcomes: [Outcome]) -> List<Figure?> {
   [
-    energy_text(end.charge),
-    energy_text(outcomes.sum(outcome => outcome.energy_lost)),
-    energy_text(outcomes.sum(outcome => outcome.energy_missing)),
-    data_text(end.stored),
-    data_text(outcomes.sum(outcome => outcome.sent)),
-    data_text(outcomes.sum(outcome => outcome.data_lost)),
+    of_energy(end.charge),
+    of_energy(outcomes.sum(outcome => outcome.energy_lost)),
+    of_energy(outcomes.sum(outcome => outcome.energy_missing)),
+    of_data(end.stored),
+    of_data(outcomes.sum(outcome => outcome.sent)),
+    of_data(outcomes.sum(outcome => outcome.data_lost)),
   ]
 }
 
-fn line(title: Str, cells: [Text], style: Style = Style {}) {
-  ui.row(gap: 1, style: style, () => {
+// `cell` returns a column's text, given its position and the room that it has for a figure.
+fn line(title: Str, style: Style, cell: fn(Size, Size?) -> Text) {
+  ui.with_size(height: :fixed(1), (screen_columns, _) => ui.row(gap: 1, style: style, () => {
     ui.label(title, width: :fixed(12))
-    for cell in cells { ui.label(cell, width: :fill) }
-  })
+    for column in 0..headings.size {
+      ui.with_size(height: :fixed(1), (width, _) => {
+        ui.label(cell(column, figure_room(screen_columns, width)))
+      })
+    }
+  }))
 }
 
 pub fn show_verdict(app: App) {

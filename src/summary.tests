@@ -153,6 +153,26 @@ test "a figure that can't fit is ###, until the screen is wider" {
   expect line_of(driver.press(""), "Whole") == "Whole orbit 0 Wh 0 Wh 100000000 Wh 500 kB 0 B 0 B"
 }
 
+test "the verdict keeps every decimal" {
+  var plan = Plan.new(Satellite { ..example_plan().satellite, start_watt_hours: 0 }, 3600, 1)
+  add_running(edit plan, false, Mode { name: "heat", watts: 9999.999, kilobytes_per_second: 0 })
+  var driver = Driver.new(plan)
+  screen = driver.press("")
+  expect screen.contains("by 9999.999 Wh.") and screen.contains("heat 9999.999 Wh (100%)")
+}
+
+test "under 80 columns, a figure that doesn't fit ends in an ellipsis" {
+  var driver = Driver.new(with_full_battery(1234.567), (79, 24))
+  screen = driver.press("")
+  expect screen.contains("of 1234.567…")
+  expect line_of(screen, "Orbit start") == "Orbit start 1234.567 … 500 kB"
+}
+
+test "a short screen still has the whole table" {
+  var driver = Driver.new(size: (80, 8))
+  expect line_of(driver.press(""), "Whole") == "Whole orbit 3.54 Wh 0 Wh 0 Wh 212 kB 3.456 MB 0 B"
+}
+
 // What this many columns should show of an amount, worked out from the rule.
 fn expected_figure(resource: Resource, amount: Int, width: Int) -> Text {
   (unit, size) = match resource {

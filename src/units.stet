@@ -27,23 +27,42 @@ pub fn read_data_rate(text: Str) -> KilobytesPerSecond? {
 // Writes a number without the zeros after its point.
 pub fn plain<D: Decimal>(number: D) -> Text { "{number.text().without_trailing_zeros()}" }
 
-// Writes an amount to three places, in the largest unit that it reaches. An amount that's too
-// small to show is never written as 0, since a shortage of nothing would make no sense.
-fn scaled(amount: Int, units: [(Int, Str)]) -> Text {
+// Writes an amount in the largest unit that it reaches, to three places, or as many as fit in
+// `room` columns.
+fn scaled(amount: Int, units: [(Int, Str)], room: Size?) -> Text {
   require amount >= 0, not units.is_empty()
 
   (size, name) = units.first_where(unit => amount >= unit.0) else units[units.size - 1]
-  thousandths = amount.mul_div(1000, size, :half_up) else panic("an amount fits in its own unit")
-  if thousandths == 0 and amount > 0 { return "<0.001 {name}" }
-  "{plain(Thousandths.units(thousandths))} {name}"
+  for step in [1, 10, 100, 1000] {
+    text = "{rounded(amount, size, step)} {name}"
+    if text.size <= (room else text.size) { return text }
+  }
+
+  "###"
+}
+
+// Writes `amount / size` to the nearest `step` thousandths. An amount that's too small to show is
+// never written as 0, since a shortage of nothing would make no sense.
+fn rounded(amount: Int, size: Int, step: Int) -> Text {
+  steps = amount.mul_div(1000 / step, size, :half_up) else panic("an amount fits in its own unit")
+  if steps == 0 and amount > 0 { return "<{plain(Thousandths.units(step))}" }
+  plain(Thousandths.units(steps * step))
 }
 
 type Thousandths = Decimal(3)
 
-pub fn energy_text(millijoules: Int) -> Text { scaled(millijoules, [(3_600_000, "Wh")]) }
+pub fn energy_text(millijoules: Int, room: Size? = none) -> Text {
+  scaled(millijoules, [(3_600_000, "Wh")], room)
+}
 
-pub fn data_text(bytes: Int) -> Text {
-  scaled(bytes, [(1_000_000_000, "GB"), (1_000_000, "MB"), (1000, "kB"), (1, "B")])
+pub fn data_text(bytes: Int, room: Size? = none) -> Text {
+  scaled(bytes, [(1_000_000_000, "GB"), (1_000_000, "MB"), (1000, "kB"), (1, "B")], room)
+}
+
+// Returns the room for an amount in a place that's `width` wide. Amounts are only made to fit from
+// 80 columns up, which is what the screen is laid out for.
+pub fn figure_room(screen_columns: Size, width: Size) -> Size? {
+  if screen_columns >= 80 { width } else { none }
 }
 
 // Writes the time since the start of the orbit, as h:mm:ss.

@@ -13,6 +13,19 @@ test "data is written in the largest unit that it reaches" {
   expect data_text(20_000_000_000) == "20 GB"
 }
 
+test "an amount gives up as few decimals as it must" {
+  expect [11, 10, 9, 8, 7, 6].map(room => energy_text(1_234_567 * 3600, room))
+    == ["1234.567 Wh", "1234.57 Wh", "1234.6 Wh", "1235 Wh", "1235 Wh", "###"]
+  expect data_text(3_599_999_999_997_000_000, 13) == "3600000000 GB"
+}
+
+test "it's rounded half up from the exact amount, in the same unit" {
+  expect data_text(1_234_565_000_000, 10) == "1234.57 GB"
+  expect data_text(1_234_564_999_999, 10) == "1234.56 GB"
+  expect data_text(999_999, 9) == "1000 kB"
+  expect energy_text(999_999_500 * 3600, 9) == "###"
+}
+
 test "any total can be written" (amount: Int) {
   if amount >= 0 {
     expect energy_text(amount).ends_with("Wh") and data_text(amount).ends_with("B")
