@@ -1,11 +1,8 @@
 # Notes
 
 ## Open questions about the spec
-1. Should names that look alike count as the same? Today they're compared exactly, so "Camera" and
-   "camera", the two ways to encode "é", and a mode "Off" are all allowed, as is an invisible name.
-   Refusing them would also refuse any saved plan that has them.
-2. Is the timeline for Excel or for scripts? It has no byte-order mark, which Excel needs to show
-   accents. But it has a `'` before a name such as "+X panel", which a script has to take off.
+1. Should a gauge's capacity get more room? It has nine columns however wide the screen is, so a
+   battery that rounds to 1,000,000 Wh, the largest allowed, always reads `of ###`.
 
 ## Rules that must always hold
 1. The battery and the memory never hold more than their capacity, or less than nothing.
@@ -46,8 +43,8 @@
   heads the two losses "Sun lost" and "Data lost".
 - At 80 columns or more, a figure in the table or a gauge's capacity that doesn't fit gives up as
   few decimals as it must. It's rounded half up from the exact amount, and keeps its unit. If it
-  doesn't fit with no decimals, it's `###`. A capacity has nine columns however wide the screen is.
-  On a narrower screen, a figure is cut and ends in `…`. The verdict's figures are never shortened.
+  doesn't fit with no decimals, it's `###`. Under 80 columns, it's cut and ends in `…`. The
+  verdict's figures are never shortened.
 - Every piece of equipment has the mode "off", which uses nothing and can't be changed. Deleting
   another mode turns its slots off. A mode after the ninth is reached with Space, and is shown as
   `+` when zoomed out.
@@ -56,11 +53,11 @@
   the cell is just `+`. Off is always `·`, so it clashes with a mode named "·" but not with
   "offline". Zoomed-out cells show only the number.
 - A key with Alt runs no command. A key that follows Esc within 50 ms counts as one with Alt.
-- Two pieces of equipment can't share a name, and nor can two modes of one piece.
+- Two pieces of equipment can't share a name, and nor can two modes of one piece. Names are compared
+  exactly, so "Camera" and "camera" are two names, as are the two ways to encode "é".
 - Changing the number of slots drops them from the end, or adds dark ones with everything off.
 - The timeline starts with every piece of equipment's mode at time 0. A plan that isn't repeatable
-  can be exported, and the notice says that it isn't. A name that a spreadsheet would run as a
-  formula gets a `'` first.
+  can be exported, and the notice says that it isn't.
 - An export replaces an earlier timeline or an empty file, and no other file. A timeline with a
   column or a note added is another file. One that still has only mode changes is replaced, even if
   they were edited by hand.

@@ -52,3 +52,9 @@ test "JSON that breaks one of a plan's rules is refused" {
   expect saved.contains(good)
   expect json.decode_saved<Plan>(saved.replace(good, bad)) fails json.Error { .. }
 }
+
+test "names that differ only in case are two names" {
+  var cubesat = example_plan()
+  cubesat.add_equipment(Equipment.new("camera", false, 16))
+  expect cubesat.equipment[1].name == "Camera" and cubesat.equipment[4].name == "camera"
+}
