@@ -1,8 +1,7 @@
 # Notes
 
 ## Open questions about the spec
-1. Should a gauge's capacity get more room? It has nine columns however wide the screen is, so a
-   battery that rounds to 1,000,000 Wh, the largest allowed, always reads `of ###`.
+None.
 
 ## Rules that must always hold
 1. The battery and the memory never hold more than their capacity, or less than nothing.
@@ -19,14 +18,20 @@
    equipment had run as planned. So from the first shortage on, they show what the plan asks for,
    and not what a real satellite would do.
 10. Contributors are counted from when the battery was last full, or the memory last empty, to the
-    end of the slot that falls short. Using less before then wouldn't have helped. If it never was,
-    they're counted from the start of the orbit.
+    end of the slot that falls short, across orbits if need be. Using less before then wouldn't have
+    helped. If it never was, they're counted from the start of orbit 1.
 11. An edit changes only what I asked it to, and undo brings back the plan from before it.
 12. If I edited a plan, the program never exits with 0 unless the file holds the plan that I last
     saw.
 13. Leaving never overwrites someone else's change.
 14. At 80 columns or more, no amount of energy or data in the table or on a gauge is shown cut
     short.
+15. Every orbit that I'm shown is exactly what flying the plan that many times, slot by slot, would
+    give. Each starts with the charge and data that the one before ended with, also after a
+    shortage.
+16. The outlook says that a plan never runs short only if no orbit ever does. Otherwise, no slot of
+    any orbit runs short before the one that it names.
+17. Looking at another orbit never changes the plan, its file or the verdict.
 
 ## Other rules
 - All slots are the same length. Within one, everything runs at once and at a steady rate, so what
@@ -34,11 +39,16 @@
 - The battery has no charging losses and no reserve. Reaching exactly zero isn't a shortage, and nor
   is a memory that's exactly full.
 - A radio uses its power whether or not there's a pass or anything to send. Several radios add up.
-- If power and memory first fall short in the same slot, both are shown.
+- If power and memory first fall short in the same slot of the same orbit, both are shown, power
+  first.
+- The keys that choose an orbit work only on the grid. The equipment list keeps "Showing orbit 7" in
+  its top line.
 - The three largest contributors are shown, by equipment. For memory, the data that was on board at
-  the start of the orbit counts as one. Equal ones are in the order of the grid, with that data
+  the start of orbit 1 counts as one. Equal ones are in the order of the grid, with that data
   last. A percentage is a share of all the contributors, shown or not.
 - A gauge shows 0% only when it's empty, and 100% only when it's full.
+- A gauge's capacity has nine columns however wide the screen is, so a battery that rounds to
+  1,000,000 Wh reads `of ###`. No small satellite has one.
 - Where a cell is too narrow for a word, spare sunlight is marked `~` and a shortage `!`. The table
   heads the two losses "Sun lost" and "Data lost".
 - At 80 columns or more, a figure in the table or a gauge's capacity that doesn't fit gives up as
