@@ -3,7 +3,7 @@ import extra/tui { Color, Frame, Style }
 import ./app { App }
 import ./budget { Level, Outcome }
 import ./grid { Row }
-import ./shortage { Resource }
+import ./resource { Resource }
 import ./units { clock_text, figure_room, gauge }
 
 const title_width = 13

@@ -1,8 +1,9 @@
 // A slow model of an orbit, written from the rules. It flies a sample one second at a time, where
 // the program takes a slot at once, and it calls none of the program's code.
 import ./budget { Level, Outcome }
+import ./resource { Resource }
 import ./samples { Sample }
-import ./shortage { Contributor, Resource, Shortage }
+import ./shortage { Contributor, Shortage }
 
 pub fn fly(sample: Sample) -> List<Outcome> {
   var charge = sample.milliwatt_hours(sample.charge) * 3600, stored = sample.bytes(sample.stored)

@@ -1,13 +1,11 @@
 // Explains a shortage: how large it is, and what contributed to it.
 part proofs/shortage
 
-import ./budget { Level, Outcome }
 import ./equipment { Equipment }
 import ./forecast { Forecast, bytes_per_second, data_moved, energy_used, milliwatts }
 import ./plan { Plan }
-import ./units { SlotSeconds, data_text, energy_text }
-
-pub type Resource = power | memory
+import ./resource { Resource }
+import ./units { SlotSeconds }
 
 // `amount` is in millijoules or bytes, as it is in a Shortage.
 pub data Contributor { name: Text, amount: Int }
@@ -130,27 +128,6 @@ pub fn shortages_in(plan: Plan, forecast: Forecast, slot: Size) -> List<Shortage
   found
 }
 
-pub fn Resource.shortfall(self, outcome: Outcome) -> Int {
-  match self {
-    :power => outcome.energy_missing
-    :memory => outcome.data_lost
-  }
-}
-
-pub fn Resource.amount_text(self, amount: Int, room: Size? = none) -> Text {
-  match self {
-    :power => energy_text(amount, room)
-    :memory => data_text(amount, room)
-  }
-}
-
-fn Resource.is_all_available(self, level: Level, capacity: Level) -> Bool {
-  match self {
-    :power => level.charge == capacity.charge
-    :memory => level.stored == 0
-  }
-}
-
 // Returns the latest slot up to this one that began with a full battery, or an empty memory, or
 // else the first slot. Using less before then would have made no difference.
 fn last_fresh_start(forecast: Forecast, resource: Resource, slot: Size) -> Size {
@@ -185,7 +162,7 @@ fn contributions(
     for slot in first..=last {
       invariant amount == demand_over(plan, resource, item.value, first, slot)
 
-      amount += resource.taken_by(item.value, slot, plan.slot_seconds)
+      amount += taken_by(resource, item.value, slot, plan.slot_seconds)
     }
 
     all.push(Contributor { name: item.name, amount })
@@ -198,8 +175,8 @@ fn contributions(
   all
 }
 
-fn Resource.taken_by(self, item: Equipment, slot: Size, seconds: SlotSeconds) -> Int {
-  match self {
+fn taken_by(resource: Resource, item: Equipment, slot: Size, seconds: SlotSeconds) -> Int {
+  match resource {
     :power => energy_used(item, slot, seconds)
     :memory => if item.is_radio { 0 } else { data_moved(item, slot, seconds) }
   }

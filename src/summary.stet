@@ -4,7 +4,8 @@ import extra/tui { Style }
 import ./app { App }
 import ./budget { Level, Outcome }
 import ./forecast { Forecast }
-import ./shortage { Resource, Shortage, shortages_in }
+import ./resource { Resource }
+import ./shortage { Shortage, shortages_in }
 import ./units { clock_text, data_text, energy_text, figure_room, gauge }
 import ./verdict { judge }
 

@@ -3,8 +3,8 @@ import ./equipment { Equipment, Mode }
 import ./example { example_plan }
 import ./model
 import ./plan { Plan, Satellite, Slot }
+import ./resource { Resource }
 import ./samples { Sample, with_row }
-import ./shortage { Resource }
 import ./units { KilobytesPerSecond, SlotSeconds, WattHours, Watts }
 
 test "the figures are for the slot at the cursor, and for the orbit" {
