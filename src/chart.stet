@@ -170,13 +170,6 @@ table gauge_color(resource: Resource) -> Color {
   :memory => :cyan
 }
 
-fn held(resource: Resource, level: Level) -> Int {
-  match resource {
-    :power => level.charge
-    :memory => level.stored
-  }
-}
-
 // Draws how full the battery or the memory is at the end of each slot, as a number and as a bar.
 fn draw_gauge(
   edit frame: Frame,
@@ -186,14 +179,14 @@ fn draw_gauge(
   top: Int,
   bar_height: Size,
 ) {
-  capacity = held(resource, app.forecast.capacity)
+  capacity = resource.held(app.forecast.capacity)
   frame.put(0, top, gauge_title(resource), Style { color: gauge_color(resource), bold: true })
   size = resource.amount_text(capacity, figure_room(frame.columns, title_width - 1 - "of ".size))
   frame.put(0, top + 1, tui.truncate("of {size}", title_width - 1), muted)
 
   for slot in columns.slots.first..columns.slots.end {
     outcome = app.forecast.outcomes[slot]
-    amount = held(resource, outcome.after)
+    amount = resource.held(outcome.after)
     is_short = resource.shortfall(outcome) > 0
     style = Style { color: if is_short { :red } else { gauge_color(resource) } }
     percent = if columns.is_narrow() { "" } else { "{gauge(amount, capacity, 100)}" }

@@ -56,7 +56,13 @@ pub fn Forecast.of(plan: Plan) -> Forecast {
     stored: satellite.start_megabytes.units,
   }
 
-  flows = List.filled_by(plan.slots.size, slot => flow_in(plan, slot))
+  Forecast.fly(capacity, start, List.filled_by(plan.slots.size, slot => flow_in(plan, slot)))
+}
+
+pub fn Forecast.fly(capacity: Level, start: Level, take flows: List<Flow>) -> Forecast {
+  proved require start.fits_in(capacity)
+  claim result.capacity == capacity and result.start == start and result.flows == old flows
+
   var outcomes = List<Outcome>(), level = start
   for slot, flow in flows {
     invariant level == if slot == 0 { start } else { outcomes[slot - 1].after }

@@ -5,10 +5,32 @@ import ./resource { Resource }
 import ./samples { Sample }
 import ./shortage { Contributor, Shortage }
 
-pub fn fly(sample: Sample) -> List<Outcome> {
-  var charge = sample.milliwatt_hours(sample.charge) * 3600, stored = sample.bytes(sample.stored)
-  battery = charge + sample.milliwatt_hours(sample.spare_charge) * 3600
-  memory = stored + sample.bytes(sample.spare_memory)
+pub fn start(sample: Sample) -> Level {
+  Level {
+    charge: sample.milliwatt_hours(sample.charge) * 3600,
+    stored: sample.bytes(sample.stored),
+  }
+}
+
+// Flies orbit 1.
+pub fn fly(sample: Sample) -> List<Outcome> { fly_from(sample, start(sample)) }
+
+// Flies one orbit after another, each from where the one before it ended.
+pub fn fly_orbits(sample: Sample, count: Size) -> List<List<Outcome>> {
+  var flown = List<List<Outcome>>(), level = start(sample)
+  for _ in 0..count {
+    outcomes = fly_from(sample, level)
+    level = outcomes[outcomes.size - 1].after
+    flown.push(outcomes)
+  }
+
+  flown
+}
+
+fn fly_from(sample: Sample, level: Level) -> List<Outcome> {
+  var charge = Int(level.charge), stored = Int(level.stored)
+  battery = start(sample).charge + sample.milliwatt_hours(sample.spare_charge) * 3600
+  memory = start(sample).stored + sample.bytes(sample.spare_memory)
 
   var flown = List<Outcome>()
   for slot in sample.slots() {
