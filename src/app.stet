@@ -3,6 +3,7 @@ import ./forecast { Forecast }
 import ./form { Form }
 import ./grid { Row }
 import ./inventory { Entry }
+import ./orbits { Orbit, forecast_for }
 import ./plan { Plan }
 import ./verdict { judge }
 
@@ -14,8 +15,10 @@ pub type Screen = grid | inventory
 // `row` and `slot` are the cursor's place in the grid, and `entry` is its place in the inventory.
 pub type App {
   pub readonly plan: Frozen<Plan>,
-  pub readonly forecast: Frozen<Forecast>,
-  pub readonly revision: Int = 0,  // counts the changes to the plan
+  pub readonly forecast: Frozen<Forecast>,  // for orbit 1, which the verdict is about
+  pub readonly orbit: Orbit = 1,
+  pub readonly shown: Frozen<Forecast>,  // for `orbit`
+  pub readonly revision: Int = 0,        // counts the changes to the plan
   pub readonly row: Size = 0,
   pub readonly slot: Size = 0,
   pub screen: Screen = :grid,
@@ -30,6 +33,7 @@ pub type App {
 }
   // What's shown is never out of date.
   claim @forecast.value == Forecast.of(@plan.value)
+  claim @shown.value == forecast_for(@forecast.value, @orbit)
   claim @row < grid.row_count(@plan.value) and @slot < @plan.slots.size
   // Any command that changes the plan is one step of undo, and no other touches the history.
   claim every pub method except [undo, redo] {
@@ -39,6 +43,8 @@ pub type App {
       plans(@past) == plans(old @past) + [old @plan] and @future.is_empty()
     }
   }
+  // An edit, an undo or a redo leaves the same orbit up.
+  claim every pub method except [show_orbit, step_orbit] { @orbit == old @orbit }
   // Saving goes by the revision, so no change may go uncounted.
   claim every method {
     @revision > old @revision or (@revision == old @revision and @plan == old @plan)
@@ -48,9 +54,11 @@ spec fn plans(versions: [Version]) -> [Frozen<Plan>] { versions.map(version => v
 
 pub fn App.new(take plan: Plan) -> App {
   claim result.plan.value == old plan and result.past.is_empty() and result.future.is_empty()
+  claim result.orbit == 1
 
   forecast = Forecast.of(plan)
-  App { plan: Frozen.of(plan), forecast: Frozen.of(forecast) }
+  shown = forecast_for(forecast, 1)
+  App { plan: Frozen.of(plan), forecast: Frozen.of(forecast), shown: Frozen.of(shown) }
 }
 
 // The cursor stops at the edges of the grid.
@@ -60,6 +68,20 @@ pub fn App.move_to(edit self, row: Int, slot: Int) {
 }
 
 pub fn App.move_by(edit self, rows: Int, slots: Int) { @move_to(@row + rows, @slot + slots) }
+
+pub fn App.show_orbit(edit self, orbit: Orbit) {
+  claim self == App { ..old self, orbit, shown: @shown }
+
+  @orbit = orbit
+  @shown = Frozen.of(forecast_for(@forecast.value, orbit))
+}
+
+// This stops at the first orbit and at the last.
+pub fn App.step_orbit(edit self, step: Int) {
+  claim self == App { ..old self, orbit: @orbit, shown: @shown }
+
+  if Orbit.of(@orbit + step) is some(orbit) { @show_orbit(orbit) }
+}
 
 pub fn App.move_to_shortage(edit self) {
   if judge(@forecast.value) is :short(slot) { @move_to(@row, slot) }
@@ -75,6 +97,7 @@ fn App.switch_to(edit self, take version: Version) {
   @row = min(version.row, grid.row_count(version.plan.value) - 1)
   @slot = min(version.slot, version.plan.slots.size - 1)
   @forecast = Frozen.of(Forecast.of(version.plan.value))
+  @shown = Frozen.of(forecast_for(@forecast.value, @orbit))
   @plan = version.plan
   @revision += 1
 }

@@ -15,6 +15,7 @@ pub fn show(edit app: App) {
   legend(app)
   summary.show_figures(app)
   movement_keys(edit app)
+  orbit_keys(edit app)
   editing_keys(edit app)
   if ui.is_pressed(:char('e')) { app.screen = :inventory }
 }
@@ -56,4 +57,9 @@ fn movement_keys(edit app: App) {
   if ui.is_pressed(:end) { app.move_to(app.row, app.plan.slots.size - 1) }
   if ui.is_pressed(:char('z')) { app.is_zoomed_out = not app.is_zoomed_out }
   if ui.is_pressed(:char('f')) { app.move_to_shortage() }
+}
+
+fn orbit_keys(edit app: App) {
+  if ui.is_pressed(:char('[')) { app.step_orbit(-1) }
+  if ui.is_pressed(:char(']')) { app.step_orbit(1) }
 }

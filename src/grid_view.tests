@@ -194,3 +194,39 @@ test "spare sunlight doesn't look like a shortage, zoomed out or in the table" {
     == "Charge Sun lost Missing Stored Sent Data lost"
   expect line_of(screen, "Whole") == "Whole orbit 0 Wh 1.44 Wh 0.4 Wh 212 kB 3.456 MB 0 B"
 }
+
+test "] and [ step through the orbits, and the verdict stays" {
+  var driver = Driver.new()
+  first = driver.press("")
+  expect driver.press("[") == first
+  screen = driver.press("]]")
+  expect screen.starts_with("Showing orbit 3 ") and not screen.contains("Orbit Power Table")
+  expect line_of(screen, "Orbit start") == "Orbit start 4.08 Wh 126 kB"
+  expect line_of(screen, "Charge %").starts_with("Charge % 87 92 97 99 100 100 100 97 ")
+  expect line_of(screen, "Whole") == "Whole orbit 4.1 Wh 0.52 Wh 0 Wh 126 kB 3.168 MB 0 B"
+  expect screen.lines().last_items(3) == first.lines().last_items(3)
+
+  // Each slot is four columns wide here.
+  marks =
+    screen.lines().filter(line => line.starts_with("of 5 Wh")).join("").replace("lost", "~   ")
+  expect marked_slots(marks, '~').map(column => column.ceil_div(4)) == [5, 6, 7]
+  expect driver.press("[[") == first
+}
+
+test "an edit, an undo or a redo keeps the orbit up, with fresh figures" {
+  var driver = Driver.new()
+  steps: List<(Text, Text)> = [("[]]jjjj2", "3.68"), ("u", "4.08"), ("r", "3.68"), ("u", "4.08")]
+  for (pressed, charge) in steps {
+    screen = driver.press(pressed)
+    expect screen.starts_with("Showing orbit 3 ")
+    expect line_of(screen, "Orbit start") == "Orbit start {charge} Wh 126 kB"
+  }
+
+  expect driver.press("u").contains("nothing to undo")
+}
+
+test "the keys for orbits only work on the grid" {
+  var driver = Driver.new()
+  screen = driver.press("]e")
+  expect screen.starts_with("Showing orbit 2 ") and driver.press(each("[", "]")) == screen
+}

@@ -22,7 +22,7 @@ fn of_energy(amount: Int) -> Figure { Figure { resource: :power, amount } }
 fn of_data(amount: Int) -> Figure { Figure { resource: :memory, amount } }
 
 pub fn show_figures(app: App) {
-  forecast = app.forecast.value
+  forecast = app.shown.value
   start = forecast.start
   outcome = forecast.outcomes[app.slot]
   rows: List<(Text, List<Figure?>)> = [

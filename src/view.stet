@@ -34,8 +34,9 @@ pub fn show(edit app: App) {
 fn heading(app: App) {
   count = app.plan.slots.size
   slots = "{count.with_noun("slot", "slots")} of {clock_text(app.plan.slot_seconds)}"
+  title = if app.orbit == 1 { "Orbit Power Table" } else { "Showing orbit {app.orbit}" }
   ui.row(() => {
-    ui.label("Orbit Power Table", style: Style { bold: true })
+    ui.label(title, style: Style { bold: true })
     ui.spacer()
     ui.label("Orbit {clock_text(app.plan.start_of(count))}, in {slots}")
   })

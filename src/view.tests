@@ -6,6 +6,7 @@ import ./plan { Plan }
 const moves: [Str] = [
   "h", "j", "jjj", "k", "l", "\x1b[F", "f", "0", "1", "2", "3", " ", "u", "r", "e", "d", "\r", "\t",
   "\x1b", "\x15", "o", "o\x153\r", "o\x1540\r", "aGPS\r", "a望遠鏡\t \r", "mfast\t90\t\x1599\r",
+  "[", "]",
 ]
 
 test "whatever is typed, undo leads back to the start and redo to the end" (choices: List<u8>) {
