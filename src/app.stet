@@ -44,7 +44,7 @@ pub type App {
     }
   }
   // An edit, an undo or a redo leaves the same orbit up.
-  claim every pub method except [show_orbit, step_orbit] { @orbit == old @orbit }
+  claim every pub method except [show_orbit, step_orbit, accept_form] { @orbit == old @orbit }
   // Saving goes by the revision, so no change may go uncounted.
   claim every method {
     @revision > old @revision or (@revision == old @revision and @plan == old @plan)
@@ -193,9 +193,16 @@ pub fn App.accept_form(edit self) {
   claim if @form is not none { @plan == old @plan }
   claim @plan == old @plan
     or (old @form is some(open) and open.subject.leaves_the_rest(old @plan.value, @plan.value))
+  claim @orbit == old @orbit or (old @form is some(open) and open.subject is :orbit_shown)
 
   var filled = @form.take() else return
-  @change_plan((edit plan) => filled.apply(edit plan)) catch refusal {
+  {
+    if filled.subject is :orbit_shown {
+      @show_orbit(filled.fields[0].orbit())
+    } else {
+      @change_plan((edit plan) => filled.apply(edit plan))
+    }
+  } catch refusal {
     filled.problem = refusal.message
     @form = filled
     return
@@ -207,7 +214,7 @@ pub fn App.accept_form(edit self) {
       @notice = "Press m to give it a mode."
     }
     :new_mode(item) => @select(:mode(item, @plan.equipment[item].modes.size - 1))
-    :satellite | :existing(_) => {}
+    :satellite | :existing(_) | :orbit_shown => {}
   }
 }
 

@@ -2,10 +2,12 @@
 import unicode
 import ./equipment { Equipment, Mode, Name, NameTaken }
 import ./inventory { Entry }
+import ./orbits { Orbit, last_orbit }
 import ./plan { Plan, Satellite, SlotCount, TooMuchEquipment, max_equipment, max_slots }
 import ./units { KilobytesPerSecond, Megabytes, SlotSeconds, WattHours, Watts, plain }
 
-pub type Subject = satellite | new_equipment | new_mode(item: Size) | existing(Entry)
+// `orbit_shown` is no part of the plan.
+pub type Subject = satellite | new_equipment | new_mode(item: Size) | existing(Entry) | orbit_shown
 
 pub data Field { label: Text, typed: Text }
 
@@ -35,6 +37,14 @@ pub fn satellite_form(plan: Plan) -> Form {
       Field { label: "Memory capacity (MB)", typed: plain(satellite.memory_megabytes) },
       Field { label: "Stored at start (MB)", typed: plain(satellite.start_megabytes) },
     ],
+  }
+}
+
+pub fn orbit_form() -> Form {
+  Form {
+    subject: :orbit_shown,
+    title: "Go to an orbit",
+    fields: [Field { label: "Orbit number", typed: "" }],
   }
 }
 
@@ -93,6 +103,7 @@ pub spec fn Subject.leaves_the_rest(self, before: Plan, after: Plan) -> Bool {
   row = match self {
     :satellite => return after.keeps_grid_of(before)
     :new_equipment => return keeps_orbit and before.equipment.is_prefix_of(after.equipment)
+    :orbit_shown => return after == before
     :new_mode(item) => item
     :existing(entry) => entry.owner()
   }
@@ -145,6 +156,7 @@ fn Form.change(self, edit plan: Plan) {
       mode = read_mode(@fields)
       plan.change_equipment(item, (edit owner) => owner.replace_mode(at, mode))
     }
+    :orbit_shown => {}
   }
 }
 
@@ -192,6 +204,11 @@ fn Field.slot_count(self) -> SlotCount {
 fn Field.slot_seconds(self) -> SlotSeconds {
   if @text().to_int() is some(number) and SlotSeconds.of(number) is some(seconds) { return seconds }
   fail @needs("a whole number from 1 to 3600")
+}
+
+pub fn Field.orbit(self) -> Orbit {
+  if @text().to_int() is some(number) and Orbit.of(number) is some(orbit) { return orbit }
+  fail @needs("a whole number from 1 to {last_orbit}")
 }
 
 fn Field.watts(self) -> Watts {

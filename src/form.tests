@@ -140,3 +140,28 @@ test "a name has to be there, and be new" {
   expect driver.press("{escape}moff\t1\r").contains("The name off is already in use.")
   expect driver.app.plan.value == example_plan()
 }
+
+test "g goes to any orbit, and leaves the cursor where it is" {
+  var driver = Driver.new()
+  screen = driver.press("jllg999999999999999\r")
+  expect screen.starts_with("Showing orbit 999999999999999 ")
+  expect line_of(screen, "Orbit start") == "Orbit start 4.1 Wh 126 kB"
+  expect line_of(screen, "Whole").starts_with("Whole orbit 4.1 Wh 0.54 Wh ")
+  expect driver.press("]") == screen and driver.press("g7{escape}") == screen
+  expect driver.press("g2\r").starts_with("Showing orbit 2 ")  // The form opens empty again.
+  expect (driver.app.row, driver.app.slot) == (1, 2)
+  expect driver.press("u").contains("nothing to undo")
+}
+
+test "g refuses anything but an orbit's number" {
+  var driver = Driver.new()
+  typed = each("", "0", "-1", "2.5", "x", "1000000000000000", "9".repeat(30))
+  expect driver.press("]g{typed}\r").contains("Orbit number must be a whole number from 1 to")
+  expect driver.app.form is not none and driver.app.orbit == 2
+}
+
+test "the satellite form has the start of orbit 1, whichever is shown" {
+  var driver = Driver.new()
+  screen = driver.press("g999999999999999\ro").words().list().join(" ")
+  expect screen.contains("Charge at start (Wh) 3 ") and screen.contains("Stored at start (MB) 0.5 ")
+}

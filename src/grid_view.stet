@@ -3,6 +3,7 @@ import extra/term_ui as ui
 import extra/tui { Run, Style }
 import ./app { App }
 import ./chart
+import ./form
 import ./summary
 import ./units { clock_text }
 
@@ -62,4 +63,5 @@ fn movement_keys(edit app: App) {
 fn orbit_keys(edit app: App) {
   if ui.is_pressed(:char('[')) { app.step_orbit(-1) }
   if ui.is_pressed(:char(']')) { app.step_orbit(1) }
+  if ui.is_pressed(:char('g')) { app.form = form.orbit_form() }
 }

@@ -228,5 +228,5 @@ test "an edit, an undo or a redo keeps the orbit up, with fresh figures" {
 test "the keys for orbits only work on the grid" {
   var driver = Driver.new()
   screen = driver.press("]e")
-  expect screen.starts_with("Showing orbit 2 ") and driver.press(each("[", "]")) == screen
+  expect screen.starts_with("Showing orbit 2 ") and driver.press(each("[", "]", "g")) == screen
 }

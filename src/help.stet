@@ -7,6 +7,7 @@ const lines: [(Str, Str)] = [
   ("0 to 9", "set the cell and move right. 0 is off"),
   ("Space", "give the cell its next choice"),
   ("[, ]", "show the orbit before, or the next"),
+  ("g", "go to an orbit by its number"),
   ("f", "go to the first shortage"),
   ("z", "zoom out or in, if the orbit doesn't fit"),
   ("e", "enter equipment, and each mode's power and data rate"),

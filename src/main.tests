@@ -584,3 +584,21 @@ test "no key with Alt runs a command, but Esc and then that key does" with scena
     press(program, "x", "Exported")
   })
 }
+
+test "looking at an orbit changes neither the plan's file nor the export" with scenarios {
+  scenarios.run(main, autostart: false, () => {
+    contents = json.encode(example_plan()) + "  "  // A save would drop the spaces.
+    write_file("plan.json", contents)
+    program = start()
+    press(program, "x", "Exported")
+    exported = read_file("timeline.csv")
+    write_file("timeline.csv", "")
+
+    press(program, "]][fg999999999999999\r", "Showing orbit 999999999999999")
+    press(program, "x", "Exported")
+    wait(1s)
+    expect quit(program) == 0
+    expect read_file("plan.json") == contents and read_file("timeline.csv") == exported
+    press(start(), "", "Orbit Power Table")
+  })
+}

@@ -6,7 +6,7 @@ import ./plan { Plan }
 const moves: [Str] = [
   "h", "j", "jjj", "k", "l", "\x1b[F", "f", "0", "1", "2", "3", " ", "u", "r", "e", "d", "\r", "\t",
   "\x1b", "\x15", "o", "o\x153\r", "o\x1540\r", "aGPS\r", "a望遠鏡\t \r", "mfast\t90\t\x1599\r",
-  "[", "]",
+  "[", "]", "g", "g999999999999999\r",
 ]
 
 test "whatever is typed, undo leads back to the start and redo to the end" (choices: List<u8>) {
@@ -65,6 +65,19 @@ test "? lists the keys, and the grid takes none until that's closed" {
   expect driver.press("?0").contains("go to the first shortage")
   expect not driver.press("\x1b").contains("go to the first shortage")
   expect driver.app.plan.value == example_plan()
+}
+
+test "the help lists the keys for orbits, and all of it fits in 80 by 24" {
+  var driver = Driver.new()
+  screen = driver.press("?").words().list().join(" ")
+  expect screen.contains(
+    each(
+      "Keys (Esc closes this)",
+      "[, ] show the orbit before, or the next",
+      "g go to an orbit by its number",
+      "LOST, ! a shortage: data didn't fit in the memory",
+    )
+  )
 }
 
 test "each screen's keys fit in 80 columns" {
