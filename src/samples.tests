@@ -47,6 +47,20 @@ pub fn Sample.slots(self) -> List<SampleSlot> { [@first] + copy @rest.first_item
 
 pub fn Sample.equipment(self) -> [SampleItem] { @items[..@items.size - @items_left_out] }
 
+// Most samples run short in orbit 1. With fewer slots, less equipment and a level that's well
+// inside its bounds, many last for several.
+pub fn Sample.lasting(self) -> Sample {
+  Sample {
+    ..self,
+    charge: Reserve { ..@charge, steps: max(@charge.steps, 4) },
+    spare_memory: Reserve { ..@spare_memory, steps: max(@spare_memory.steps, 4) },
+    spare_charge: Reserve { ..@spare_charge, steps: @spare_charge.steps / 3 },
+    stored: Reserve { ..@stored, steps: @stored.steps / 3 },
+    items_left_out: 4,
+    rest: @rest.first_items(3),
+  }
+}
+
 // Returns milliwatts, or bytes a second.
 pub fn Sample.per_second(self, rate: Rate) -> Int { rate.steps * @scale.step + rate.extra }
 
@@ -104,5 +118,20 @@ pub fn with_row(take plan: Plan, row: Size, modes: Str) -> Plan {
     panic("no name has changed")
   }
 
+  plan
+}
+
+// Returns a plan of one sunlit slot, in which a computer runs and there's nothing else.
+pub fn lone_computer(
+  satellite: Satellite,
+  seconds: SlotSeconds,
+  watts: Watts,
+  kilobytes_per_second: KilobytesPerSecond,
+) -> Plan {
+  var plan = Plan.new(satellite, seconds, 1), computer = Equipment.new("Computer", false, 1)
+  plan.set_slot(0, Slot { is_sunlit: true })
+  computer.add_mode(Mode { name: "run", watts, kilobytes_per_second })
+  computer.set_mode_in(0, 1)
+  plan.add_equipment(computer)
   plan
 }
