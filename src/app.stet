@@ -4,8 +4,8 @@ import ./form { Form }
 import ./grid { Row }
 import ./inventory { Entry }
 import ./orbits { Orbit, forecast_for }
+import ./outlook { Outlook }
 import ./plan { Plan }
-import ./verdict { judge }
 
 // A plan that undo or redo can bring back, with the place where it was changed.
 data Version { plan: Frozen<Plan>, row: Size, slot: Size }
@@ -16,6 +16,7 @@ pub type Screen = grid | inventory
 pub type App {
   pub readonly plan: Frozen<Plan>,
   pub readonly forecast: Frozen<Forecast>,  // for orbit 1, which the verdict is about
+  pub readonly outlook: Outlook,
   pub readonly orbit: Orbit = 1,
   pub readonly shown: Frozen<Forecast>,  // for `orbit`
   pub readonly revision: Int = 0,        // counts the changes to the plan
@@ -33,8 +34,10 @@ pub type App {
 }
   // What's shown is never out of date.
   claim @forecast.value == Forecast.of(@plan.value)
+  claim @outlook == Outlook.of(@forecast.value)
   claim @shown.value == forecast_for(@forecast.value, @orbit)
   claim @row < grid.row_count(@plan.value) and @slot < @plan.slots.size
+  claim if @outlook is :short(_, slot) { slot < @plan.slots.size }
   // Any command that changes the plan is one step of undo, and no other touches the history.
   claim every pub method except [undo, redo] {
     if @plan == old @plan {
@@ -44,7 +47,9 @@ pub type App {
     }
   }
   // An edit, an undo or a redo leaves the same orbit up.
-  claim every pub method except [show_orbit, step_orbit, accept_form] { @orbit == old @orbit }
+  claim every pub method except [show_orbit, step_orbit, move_to_shortage, accept_form] {
+    @orbit == old @orbit
+  }
   // Saving goes by the revision, so no change may go uncounted.
   claim every method {
     @revision > old @revision or (@revision == old @revision and @plan == old @plan)
@@ -57,8 +62,9 @@ pub fn App.new(take plan: Plan) -> App {
   claim result.orbit == 1
 
   forecast = Forecast.of(plan)
+  outlook = Outlook.of(forecast)
   shown = forecast_for(forecast, 1)
-  App { plan: Frozen.of(plan), forecast: Frozen.of(forecast), shown: Frozen.of(shown) }
+  App { plan: Frozen.of(plan), forecast: Frozen.of(forecast), outlook, shown: Frozen.of(shown) }
 }
 
 // The cursor stops at the edges of the grid.
@@ -84,7 +90,16 @@ pub fn App.step_orbit(edit self, step: Int) {
 }
 
 pub fn App.move_to_shortage(edit self) {
-  if judge(@forecast.value) is :short(slot) { @move_to(@row, slot) }
+  claim self
+    == if old @outlook is :short(orbit, slot) {
+      App { ..old self, orbit, slot, shown: @shown }
+    } else {
+      old self
+    }
+
+  :short(orbit, slot) = @outlook else return
+  @show_orbit(orbit)
+  @slot = slot
 }
 
 pub fn App.current_row(self) -> Row { grid.row_at(@row) }
@@ -97,6 +112,7 @@ fn App.switch_to(edit self, take version: Version) {
   @row = min(version.row, grid.row_count(version.plan.value) - 1)
   @slot = min(version.slot, version.plan.slots.size - 1)
   @forecast = Frozen.of(Forecast.of(version.plan.value))
+  @outlook = Outlook.of(@forecast.value)
   @shown = Frozen.of(forecast_for(@forecast.value, @orbit))
   @plan = version.plan
   @revision += 1

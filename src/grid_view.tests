@@ -2,7 +2,7 @@ import ./driver { Driver, line_of }
 import ./equipment { Equipment, Mode }
 import ./example { example_plan }
 import ./plan { Satellite, Slot }
-import ./samples { with_row }
+import ./samples { example_with, with_row }
 
 const down = "\x1b[B"
 const right = "\x1b[C"
@@ -229,4 +229,35 @@ test "the keys for orbits only work on the grid" {
   var driver = Driver.new()
   screen = driver.press("]e")
   expect screen.starts_with("Showing orbit 2 ") and driver.press(each("[", "]", "g")) == screen
+}
+
+test "f goes to a shortage in a later orbit, and the next starts from what's left" {
+  var driver = Driver.new(example_with(solar_watts: 2))
+  short = driver.press("jf")
+  expect short.starts_with("Showing orbit 7 ") and (driver.app.row, driver.app.slot) == (1, 14)
+  expect line_of(short, "Orbit start").starts_with("Orbit start 0.24 Wh ")
+  expect line_of(short, "Whole").starts_with("Whole orbit 0 Wh 0 Wh 0.22 Wh ")
+
+  next = driver.press("]")
+  expect next.starts_with("Showing orbit 8 ") and driver.app.slot == 14
+  expect line_of(next, "Orbit start").starts_with("Orbit start 0 Wh ")
+  expect line_of(next, "Whole").starts_with("Whole orbit 0 Wh 0 Wh 0.46 Wh ")
+  flat = marked_slots(next.replace("FLAT", "!   "), '!')
+  expect flat.map(column => column.ceil_div(4)) == [14, 15, 16]
+}
+
+test "f goes back to a shortage in orbit 1" {
+  var driver = Driver.new()
+  screen = driver.press("jjjl22ll]")
+  expect line_of(screen, "Orbit start") == "Orbit start 3.27 Wh 706 kB"
+  expect line_of(screen, "Whole").ends_with(" 2.592 MB")
+  expect line_of(screen, "Not")
+    == "Not repeatable: memory first runs short in slot 4 (0:18:00), by 892 kB."
+  expect driver.press("f").starts_with("Orbit Power Table ") and driver.app.slot == 3
+}
+
+test "f changes nothing if there's never a shortage" {
+  var driver = Driver.new()
+  screen = driver.press("jl]]")
+  expect driver.press("f") == screen
 }

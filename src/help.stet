@@ -8,7 +8,7 @@ const lines: [(Str, Str)] = [
   ("Space", "give the cell its next choice"),
   ("[, ]", "show the orbit before, or the next"),
   ("g", "go to an orbit by its number"),
-  ("f", "go to the first shortage"),
+  ("f", "go to the first shortage, in whichever orbit"),
   ("z", "zoom out or in, if the orbit doesn't fit"),
   ("e", "enter equipment, and each mode's power and data rate"),
   ("o", "enter the slots, solar power, battery and memory"),

@@ -1,6 +1,7 @@
 // Small plans for tests. Their numbers are close enough that the battery and the memory often fill
 // and empty.
 import ./equipment { Equipment, Mode, Name }
+import ./example { example_plan }
 import ./plan { Plan, Satellite, Slot }
 import ./units { KilobytesPerSecond, Megabytes, SlotSeconds, WattHours, Watts }
 
@@ -118,6 +119,12 @@ pub fn with_row(take plan: Plan, row: Size, modes: Str) -> Plan {
     panic("no name has changed")
   }
 
+  plan
+}
+
+pub fn example_with(solar_watts: Watts, start_watt_hours: WattHours = 3) -> Plan {
+  var plan = example_plan()
+  plan.satellite = Satellite { ..plan.satellite, solar_watts, start_watt_hours }
   plan
 }
 
