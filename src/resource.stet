@@ -35,7 +35,7 @@ pub fn Resource.shortfall(self, outcome: Outcome) -> Int {
   }
 }
 
-pub fn Resource.amount_text(self, amount: Int, room: Size? = none) -> Text {
+pub fn Resource.amount_text(self, amount: i128, room: Size? = none) -> Text {
   match self {
     :power => energy_text(amount, room)
     :memory => data_text(amount, room)

@@ -1,7 +1,7 @@
 // The quantities that a user enters, and how the results are written out.
 //
 // The ranges are far above what a small satellite needs. They keep an orbit's totals, in
-// millijoules and bytes, inside an Int.
+// millijoules and bytes, inside an Int. Totals over many orbits need an i128.
 
 pub type Power = Decimal(3)
 pub type Energy = Decimal(3)
@@ -29,7 +29,7 @@ pub fn plain<D: Decimal>(number: D) -> Text { "{number.text().without_trailing_z
 
 // Writes an amount in the largest unit that it reaches, to three places, or as many as fit in
 // `room` columns.
-fn scaled(amount: Int, units: [(Int, Str)], room: Size?) -> Text {
+fn scaled(amount: i128, units: [(Int, Str)], room: Size?) -> Text {
   require amount >= 0, not units.is_empty()
 
   (size, name) = units.first_where(unit => amount >= unit.0) else units[units.size - 1]
@@ -43,19 +43,22 @@ fn scaled(amount: Int, units: [(Int, Str)], room: Size?) -> Text {
 
 // Writes `amount / size` to the nearest `step` thousandths. An amount that's too small to show is
 // never written as 0, since a shortage of nothing would make no sense.
-fn rounded(amount: Int, size: Int, step: Int) -> Text {
+fn rounded(amount: i128, size: Int, step: Int) -> Text {
   steps = amount.mul_div(1000 / step, size, :half_up) else panic("an amount fits in its own unit")
   if steps == 0 and amount > 0 { return "<{plain(Thousandths.units(step))}" }
-  plain(Thousandths.units(steps * step))
+
+  // Only the fraction is sure to fit in a Decimal.
+  fraction = plain(Thousandths.units(Int(steps * step % 1000)))
+  "{steps * step / 1000}{fraction.trim_prefix("0")}"
 }
 
 type Thousandths = Decimal(3)
 
-pub fn energy_text(millijoules: Int, room: Size? = none) -> Text {
+pub fn energy_text(millijoules: i128, room: Size? = none) -> Text {
   scaled(millijoules, [(3_600_000, "Wh")], room)
 }
 
-pub fn data_text(bytes: Int, room: Size? = none) -> Text {
+pub fn data_text(bytes: i128, room: Size? = none) -> Text {
   scaled(bytes, [(1_000_000_000, "GB"), (1_000_000, "MB"), (1000, "kB"), (1, "B")], room)
 }
 
@@ -72,7 +75,7 @@ pub fn clock_text(seconds: Int) -> Text {
 
 // Returns `part` of `whole` on a scale from 0 to `top`. Only nothing gives 0, and only the whole
 // gives `top`, so a gauge never looks empty or full when it isn't.
-pub fn gauge(part: Int, whole: Int, top: Int) -> Int {
+pub fn gauge(part: i128, whole: i128, top: Int) -> Int {
   require 0 <= part <= whole, top >= 2
   claim 0 <= result <= top
   claim (result == 0) == (part == 0)
@@ -81,5 +84,5 @@ pub fn gauge(part: Int, whole: Int, top: Int) -> Int {
   if part == 0 { return 0 }
   if part == whole { return top }
   nearest = part.mul_div(top, whole, :half_up) else panic("a share is less than the whole")
-  nearest.clamp(1, top - 1)
+  Int(nearest).clamp(1, top - 1)
 }

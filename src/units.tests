@@ -32,6 +32,13 @@ test "any total can be written" (amount: Int) {
   }
 }
 
+test "a total over many orbits keeps every digit" {
+  huge = i128(1_000_000_000_000_000) * 1_000_000_000_000_000
+  expect energy_text(36 * huge + 180_000) == "1{"0".repeat(25)}.05 Wh"
+  expect data_text(huge - 1_000_000) == "{"9".repeat(21)}.999 GB"
+  expect gauge(huge, 3 * huge, 100) == 33
+}
+
 expect clock_text(0) == "0:00:00"
 expect clock_text(5767) == "1:36:07"
 
