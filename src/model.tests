@@ -1,4 +1,4 @@
-// A slow model of an orbit, written from the rules. It flies a sample one second at a time, where
+// A slow model of the orbits, written from the rules. It flies a sample one second at a time, where
 // the program takes a slot at once, and it calls none of the program's code.
 import ./budget { Level, Outcome }
 import ./resource { Resource }
@@ -68,7 +68,8 @@ fn fly_from(sample: Sample, level: Level) -> List<Outcome> {
   flown
 }
 
-// What each piece of equipment has taken of a resource, from the slot `since` on.
+// What each piece of equipment has taken of a resource, from the slot `since` on. That's counted
+// from the start of orbit 1.
 data Tally { resource: Resource, since: Size, taken: List<Contributor> }
 
 fn Tally.new(resource: Resource, since: Size) -> Tally {
@@ -76,7 +77,7 @@ fn Tally.new(resource: Resource, since: Size) -> Tally {
 }
 
 // Picks the first of the largest, again and again.
-fn Tally.shortage(self, slot: Size, amount: Int) -> Shortage {
+fn Tally.shortage(self, orbit: Int, slot: Size, amount: Int) -> Shortage {
   var left = copy @taken, contributors = List<Contributor>()
   while left.any(one => one.amount > 0) {
     var largest = 0
@@ -87,19 +88,26 @@ fn Tally.shortage(self, slot: Size, amount: Int) -> Shortage {
     contributors.push(left.remove(largest))
   }
 
-  Shortage { resource: @resource, slot, amount, since: @since, contributors }
+  Shortage { resource: @resource, orbit, slot, amount, since: @since, contributors }
+}
+
+// Returns the shortages in the first slot that has any, within so many orbits.
+pub fn first_shortages(sample: Sample, orbits: Size) -> List<Shortage> {
+  shortages(sample, orbits).first_where(found => not found.is_empty()) else []
 }
 
 // Returns each slot's shortages. It keeps tallies as it goes, where the program looks back.
-pub fn shortages(sample: Sample) -> List<List<Shortage>> {
+pub fn shortages(sample: Sample, orbits: Size = 1) -> List<List<Shortage>> {
   battery =
     (sample.milliwatt_hours(sample.charge) + sample.milliwatt_hours(sample.spare_charge)) * 3600
-  outcomes = fly(sample)
+  slots = sample.slots()
   var power = Tally.new(:power, 0), memory = Tally.new(:memory, 0)
   memory.taken.push(Contributor { name: "data at start", amount: sample.bytes(sample.stored) })
 
   var all = List<List<Shortage>>()
-  for at, slot in sample.slots() {
+  for at, outcome in fly_orbits(sample, orbits).join([]) {
+    (orbit, place) = (at / slots.size + 1, at % slots.size)
+    slot = slots[place]
     for row, item in sample.equipment() {
       mode = slot.modes[row]
       if mode == 0 { continue }
@@ -108,10 +116,12 @@ pub fn shortages(sample: Sample) -> List<List<Shortage>> {
       memory.taken[row].amount += sample.per_second(item.rates[mode - 1]) * sample.seconds
     }
 
-    outcome = outcomes[at]
     var found = List<Shortage>()
-    if outcome.energy_missing > 0 { found.push(power.shortage(at, outcome.energy_missing)) }
-    if outcome.data_lost > 0 { found.push(memory.shortage(at, outcome.data_lost)) }
+    if outcome.energy_missing > 0 {
+      found.push(power.shortage(orbit, place, outcome.energy_missing))
+    }
+
+    if outcome.data_lost > 0 { found.push(memory.shortage(orbit, place, outcome.data_lost)) }
     all.push(found)
 
     if outcome.after.charge == battery { power = Tally.new(:power, at + 1) }

@@ -3,16 +3,19 @@ part proofs/shortage
 
 import ./equipment { Equipment }
 import ./forecast { Forecast, bytes_per_second, data_moved, energy_used, milliwatts }
+import ./orbits { Orbit, forecast_for, is_clear_before, shortfall_at, spare_at }
 import ./plan { Plan }
 import ./resource { Resource }
 import ./units { SlotSeconds }
 
 // `amount` is in millijoules or bytes, as it is in a Shortage.
-pub data Contributor { name: Text, amount: Int }
+pub data Contributor { name: Text, amount: i128 }
 
-// The contributors are counted from the start of the slot `since` to the end of `slot`.
+// The contributors are counted from the start of the slot `since`, which is always in orbit 1, to
+// the end of `slot` in `orbit`.
 pub data Shortage {
   resource: Resource,
+  orbit: Orbit,
   slot: Size,
   amount: Int,
   since: Size,
@@ -34,6 +37,22 @@ spec fn is_last_fresh_start(forecast: Forecast, resource: Resource, since: Int, 
     and every later in since + 1..slot + 1 { not starts_fresh(forecast, resource, later) }
 }
 
+// After orbit 1, no slot up to this one began with a full battery, or an empty memory.
+spec fn is_never_fresh_again(
+  forecast: Forecast,
+  resource: Resource,
+  orbit: Int,
+  slot: Int,
+) -> Bool {
+  every later in 2..orbit + 1 {
+    every at in 0..forecast.flows.size {
+      if later < orbit or at <= slot {
+        spare_at(forecast, resource, later, at) < resource.held(forecast.capacity)
+      }
+    }
+  }
+}
+
 // What this equipment takes of the battery or the memory in one slot.
 spec fn demand(plan: Plan, resource: Resource, item: Equipment, slot: Int) -> Int {
   claim 0 <= result <= 3_600_000_000_000
@@ -51,19 +70,37 @@ spec fn demand_over(plan: Plan, resource: Resource, item: Equipment, first: Int,
   range_list(first, end).sum(slot => demand(plan, resource, item, slot))
 }
 
-// All that could be blamed for these slots, in the order of the grid. The data that the orbit began
+// The same, from the slot `first` of orbit 1 up to the slot `end` of this orbit.
+spec fn demand_until(
+  plan: Plan,
+  resource: Resource,
+  item: Equipment,
+  first: Size,
+  orbit: Int,
+  end: Int,
+) -> Int {
+  decreases max(orbit, 0)
+  claim if end <= plan.slots.size { 0 <= result <= 36_000_000_000_000_000 * max(orbit, 1) }
+
+  if orbit <= 1 { return demand_over(plan, resource, item, first, end) }
+  demand_until(plan, resource, item, first, orbit - 1, plan.slots.size)
+    + demand_over(plan, resource, item, 0, end)
+}
+
+// All that could be blamed for these slots, in the order of the grid. The data that orbit 1 began
 // with is only blamed if the memory hasn't been empty since.
 spec fn suspects(
   plan: Plan,
   forecast: Forecast,
   resource: Resource,
   first: Int,
+  orbit: Orbit,
   last: Int,
 ) -> [Contributor] {
-  if not (0 <= first <= last < plan.slots.size) { return [] }
+  if not (0 <= first < plan.slots.size and 0 <= last < plan.slots.size) { return [] }
   rows = plan.equipment.map(item => Contributor {
     name: item.name,
-    amount: demand_over(plan, resource, item.value, first, last + 1),
+    amount: demand_until(plan, resource, item.value, first, orbit, last + 1),
   })
 
   if resource is :power { return rows }
@@ -83,10 +120,12 @@ spec fn is_ranking(ranked: [Contributor], all: [Contributor]) -> Bool {
     and keeps_ties(ranked, users, (a, b) => a.amount > b.amount)
 }
 
-// Returns what falls short in this slot, which may be both power and memory.
-pub fn shortages_in(plan: Plan, forecast: Forecast, slot: Size) -> List<Shortage> {
+// Returns what falls short in this slot, which may be both power and memory. `forecast` is for
+// orbit 1. Past that orbit, only the first shortage can be explained.
+pub fn shortages_in(plan: Plan, forecast: Forecast, orbit: Orbit, slot: Size) -> List<Shortage> {
   require slot < plan.slots.size == forecast.outcomes.size
-  claim result.is_empty() == not forecast.outcomes[slot].has_shortage()
+  proved require orbit == 1 or is_clear_before(forecast, orbit, slot)
+  claim result.is_empty() == not orbits.is_short_at(forecast, orbit, slot)
   claim every shortage in result {
     every i in 1..shortage.contributors.size {
       shortage.contributors[i - 1].amount >= shortage.contributors[i].amount
@@ -95,34 +134,45 @@ pub fn shortages_in(plan: Plan, forecast: Forecast, slot: Size) -> List<Shortage
 
   // Each resource that falls short is reported once, with the amount that's missing or lost.
   claim result.count(shortage => shortage.resource is :power)
-    == if forecast.outcomes[slot].energy_missing > 0 { 1 } else { 0 }
+    == if shortfall_at(forecast, :power, orbit, slot) > 0 { 1 } else { 0 }
   claim result.count(shortage => shortage.resource is :memory)
-    == if forecast.outcomes[slot].data_lost > 0 { 1 } else { 0 }
+    == if shortfall_at(forecast, :memory, orbit, slot) > 0 { 1 } else { 0 }
   claim every shortage in result {
-    shortage.slot == slot
-      and shortage.amount == match shortage.resource {
-        :power => forecast.outcomes[slot].energy_missing
-        :memory => forecast.outcomes[slot].data_lost
-      }
+    shortage.orbit == orbit
+      and shortage.slot == slot
+      and shortage.amount == shortfall_at(forecast, shortage.resource, orbit, slot)
   }
 
   // Its contributors are all that took some since the battery was last full or the memory last
   // empty.
   claim every shortage in result {
-    is_last_fresh_start(forecast, shortage.resource, shortage.since, slot)
+    is_last_fresh_start(
+      forecast,
+      shortage.resource,
+      shortage.since,
+      if orbit == 1 { slot } else { plan.slots.size - 1 },
+    )
+      and is_never_fresh_again(forecast, shortage.resource, orbit, slot)
       and is_ranking(
         shortage.contributors,
-        suspects(plan, forecast, shortage.resource, shortage.since, slot),
+        suspects(plan, forecast, shortage.resource, shortage.since, orbit, slot),
       )
   }
 
+  flown = forecast_for(forecast, orbit)
+  proof orbits.shortfalls_match(forecast, orbit, flown)
   var found = List<Shortage>()
   for resource in Resource.all {
-    amount = resource.shortfall(forecast.outcomes[slot])
+    amount = resource.shortfall(flown.outcomes[slot])
     if amount == 0 { continue }
-    since = last_fresh_start(forecast, resource, slot)
-    contributors = largest_first(contributions(plan, forecast, resource, since, slot))
-    found.push(Shortage { resource, slot, amount, since, contributors })
+
+    // A fresh start after orbit 1 would lead to the same levels as in the orbit before it, and
+    // those weren't short.
+    proof never_fresh_again(forecast, resource, orbit, slot)
+    since =
+      last_fresh_start(forecast, resource, if orbit == 1 { slot } else { plan.slots.size - 1 })
+    contributors = largest_first(contributions(plan, forecast, resource, since, orbit, slot))
+    found.push(Shortage { resource, orbit, slot, amount, since, contributors })
   }
 
   found
@@ -148,23 +198,18 @@ fn contributions(
   forecast: Forecast,
   resource: Resource,
   first: Size,
+  orbit: Orbit,
   last: Size,
 ) -> List<Contributor> {
-  proved require last < plan.slots.size == forecast.outcomes.size
-  proved require is_last_fresh_start(forecast, resource, first, last)
-  claim result == suspects(plan, forecast, resource, first, last)
+  proved require first < plan.slots.size, last < plan.slots.size == forecast.outcomes.size
+  proved require first == 0 or starts_fresh(forecast, resource, first)
+  claim result == suspects(plan, forecast, resource, first, orbit, last)
 
   var all = List<Contributor>()
   for row, item in plan.equipment {
-    invariant all == suspects(plan, forecast, resource, first, last)[..row]
+    invariant all == suspects(plan, forecast, resource, first, orbit, last)[..row]
 
-    var amount = 0
-    for slot in first..=last {
-      invariant amount == demand_over(plan, resource, item.value, first, slot)
-
-      amount += taken_by(resource, item.value, slot, plan.slot_seconds)
-    }
-
+    amount = taken_until(plan, resource, item.value, first, orbit, last + 1)
     all.push(Contributor { name: item.name, amount })
   }
 
@@ -173,6 +218,36 @@ fn contributions(
   }
 
   all
+}
+
+fn taken_until(
+  plan: Plan,
+  resource: Resource,
+  item: Equipment,
+  first: Size,
+  orbit: Orbit,
+  end: Size,
+) -> i128 {
+  claim result == demand_until(plan, resource, item, first, orbit, end)
+
+  if orbit == 1 { return taken_over(plan, resource, item, first, end) }
+  proof whole_orbits_add_up(plan, resource, item, first, orbit - 1)
+  taken_over(plan, resource, item, first, plan.slots.size)
+    + i128(orbit - 2) * taken_over(plan, resource, item, 0, plan.slots.size)
+    + taken_over(plan, resource, item, 0, end)
+}
+
+fn taken_over(plan: Plan, resource: Resource, item: Equipment, first: Size, end: Size) -> Int {
+  claim result == demand_over(plan, resource, item, first, end)
+
+  var amount = 0
+  for slot in first..end {
+    invariant amount == demand_over(plan, resource, item, first, slot)
+
+    amount += taken_by(resource, item, slot, plan.slot_seconds)
+  }
+
+  amount
 }
 
 fn taken_by(resource: Resource, item: Equipment, slot: Size, seconds: SlotSeconds) -> Int {

@@ -9,7 +9,7 @@ const watt_slot = 360_000  // a watt for one of the example's slots, in millijou
 fn first_shortages(plan: Plan) -> List<Shortage> {
   forecast = Forecast.of(plan)
   :short(slot) = judge(forecast) else return []
-  shortages_in(plan, forecast, slot)
+  shortages_in(plan, forecast, 1, slot)
 }
 
 fn ranking(shortage: Shortage) -> Text {
@@ -28,6 +28,7 @@ test "what was used before the battery was last full isn't blamed" {
   expect first_shortages(plan) == [
     Shortage {
       resource: :power,
+      orbit: 1,
       slot: 14,
       amount: 2 * watt_slot,
       since: 10,
@@ -50,6 +51,7 @@ test "what was recorded before the memory was last empty isn't blamed" {
   expect first_shortages(with_row(example_plan(), 1, "0002000000222000")) == [
     Shortage {
       resource: :memory,
+      orbit: 1,
       slot: 12,
       amount: 392_000,
       since: 9,
@@ -125,6 +127,14 @@ test "each slot's shortages match the model's" (sample: Sample) {
   plan = sample.plan()
   forecast = Forecast.of(plan)
   for slot, expected in model.shortages(sample) {
-    expect shortages_in(plan, forecast, slot) == expected
+    expect shortages_in(plan, forecast, 1, slot) == expected
   }
+}
+
+test "the first shortage matches the model's, in whichever orbit" (drawn: Sample) {
+  sample = each(drawn, drawn.lasting())
+  expected = model.first_shortages(sample, 15)
+  first = expected.first() else return
+  plan = sample.plan()
+  expect shortages_in(plan, Forecast.of(plan), first.orbit, first.slot) == expected
 }

@@ -75,7 +75,7 @@ pub fn show_verdict(app: App) {
       ui.text("Not repeatable: the orbit ends with {losses(forecast)}.", style: bad)
       ui.text("There's no shortage in this orbit, but the next would start worse off.")
     }
-    :short(slot) => for shortage in shortages_in(app.plan.value, forecast, slot) {
+    :short(slot) => for shortage in shortages_in(app.plan.value, forecast, 1, slot) {
       show_shortage(app, shortage)
     }
   }

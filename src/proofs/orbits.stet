@@ -107,6 +107,24 @@ pub proof fn more_is_never_worse(
   if slots > 0 { more_is_never_worse(first, resource, less, more, slots - 1) }
 }
 
+pub proof fn equal_levels_stay_equal(
+  first: Forecast,
+  resource: Resource,
+  one: Int,
+  other: Int,
+  slot: Int,
+  later: Int,
+) {
+  require 0 <= slot <= later <= first.flows.size
+  require spare_from(first, resource, one, slot) == spare_from(first, resource, other, slot)
+  decreases later
+  claim spare_from(first, resource, one, later) == spare_from(first, resource, other, later)
+
+  if slot < later {
+    equal_levels_stay_equal(first, resource, one, other, slot, later - 1)
+  }
+}
+
 // From orbit to orbit, a level only rises or only falls.
 pub proof fn drift_is_one_way(first: Forecast, resource: Resource, orbit: Int, later: Int) {
   require 1 <= orbit <= later

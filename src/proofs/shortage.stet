@@ -2,28 +2,28 @@
 part of shortage
 
 // The harm to rule out: a student is told of a shortage, and what's blamed couldn't have caused it.
-pub proof fn contributors_cover_the_shortage(plan: Plan, slot: Size) {
-  require slot < plan.slots.size
-  claim every shortage in shortages_in(plan, Forecast.of(plan), slot) {
+pub proof fn contributors_cover_the_shortage(plan: Plan, orbit: Orbit, slot: Size) {
+  require slot < plan.slots.size, orbit == 1 or is_clear_before(Forecast.of(plan), orbit, slot)
+  claim every shortage in shortages_in(plan, Forecast.of(plan), orbit, slot) {
     not shortage.contributors.is_empty()
       and shortage.contributors.sum(contributor => contributor.amount) >= shortage.amount
   }
 
   forecast = Forecast.of(plan)
-  prove every shortage in shortages_in(plan, forecast, slot) {
+  prove every shortage in shortages_in(plan, forecast, orbit, slot) {
     shortage.contributors.sum(contributor => contributor.amount) >= shortage.amount
   } by {
-    all = suspects(plan, forecast, shortage.resource, shortage.since, slot)
-    suspects_cover_the_slot(plan, forecast, shortage.resource, shortage.since, slot)
+    all = suspects(plan, forecast, shortage.resource, shortage.since, orbit, slot)
+    suspects_cover_the_slot(plan, forecast, shortage.resource, shortage.since, orbit, slot)
     ranking_keeps_the_total(shortage.contributors, all)
-    demand_covers_the_shortfall(plan, shortage.resource, slot)
+    demand_covers_the_shortfall(plan, shortage.resource, orbit, slot)
   }
 }
 
-proof fn demand_covers_the_shortfall(plan: Plan, resource: Resource, slot: Size) {
+proof fn demand_covers_the_shortfall(plan: Plan, resource: Resource, orbit: Orbit, slot: Size) {
   require slot < plan.slots.size
   claim plan.equipment.sum(item => demand(plan, resource, item.value, slot))
-    >= resource.shortfall(Forecast.of(plan).outcomes[slot])
+    >= shortfall_at(Forecast.of(plan), resource, orbit, slot)
 }
 
 proof fn suspects_cover_the_slot(
@@ -31,11 +31,33 @@ proof fn suspects_cover_the_slot(
   forecast: Forecast,
   resource: Resource,
   first: Int,
+  orbit: Orbit,
   last: Int,
 ) {
-  require 0 <= first <= last < plan.slots.size
-  claim suspects(plan, forecast, resource, first, last).sum(contributor => contributor.amount)
+  require 0 <= first < plan.slots.size, 0 <= last < plan.slots.size, orbit > 1 or first <= last
+  claim suspects(plan, forecast, resource, first, orbit, last)
+      .sum(contributor => contributor.amount)
     >= plan.equipment.sum(item => demand(plan, resource, item.value, last))
+
+  prove every item in plan.equipment {
+    demand_until(plan, resource, item.value, first, orbit, last + 1)
+      >= demand(plan, resource, item.value, last)
+  } by {
+    demand_includes_the_slot(plan, resource, item.value, first, orbit, last)
+  }
+}
+
+proof fn demand_includes_the_slot(
+  plan: Plan,
+  resource: Resource,
+  item: Equipment,
+  first: Size,
+  orbit: Orbit,
+  last: Size,
+) {
+  require orbit > 1 or first <= last
+  claim demand_until(plan, resource, item, first, orbit, last + 1)
+    >= demand(plan, resource, item, last)
 }
 
 proof fn ranking_keeps_the_total(ranked: [Contributor], all: [Contributor]) {
@@ -74,12 +96,34 @@ spec fn capacity_of(forecast: Forecast, resource: Resource) -> Int {
 // those, the shortage would be at least as large.
 pub proof fn saving_earlier_would_not_help(plan: Plan, forecast: Forecast, slot: Size, spare: Int) {
   require slot < plan.slots.size == forecast.outcomes.size
-  claim every shortage in shortages_in(plan, forecast, slot) {
+  claim every shortage in shortages_in(plan, forecast, 1, slot) {
     if shortage.since > 0 and spare <= capacity_of(forecast, shortage.resource) {
       spare_after(forecast, shortage.resource, spare, shortage.since, slot + 1) <= -shortage.amount
     }
   } by {
+    orbits.shortfalls_match(forecast, 1, forecast)
     no_better_than_a_fresh_start(forecast, shortage.resource, spare, shortage.since, slot)
+  }
+}
+
+// The same for a shortage in a later orbit: orbit 1 would end no better off.
+pub proof fn saving_earlier_would_not_help_later(
+  plan: Plan,
+  forecast: Forecast,
+  orbit: Orbit,
+  slot: Size,
+  spare: Int,
+) {
+  require slot < plan.slots.size == forecast.outcomes.size, is_clear_before(forecast, orbit, slot)
+  claim every shortage in shortages_in(plan, forecast, orbit, slot) {
+    if shortage.since > 0 and spare <= capacity_of(forecast, shortage.resource) {
+      spare_after(forecast, shortage.resource, spare, shortage.since, plan.slots.size)
+        <= shortage.resource.spare(forecast.end(), forecast.capacity)
+    }
+  } by {
+    no_better_than_a_fresh_start(
+      forecast, shortage.resource, spare, shortage.since, plan.slots.size,
+    )
   }
 }
 
@@ -101,4 +145,74 @@ proof fn no_better_than_a_fresh_start(
   if first < end {
     no_better_than_a_fresh_start(forecast, resource, spare, first, end - 1)
   }
+}
+
+proof fn never_fresh_again(forecast: Forecast, resource: Resource, orbit: Int, slot: Int) {
+  require orbit == 1 or is_clear_before(forecast, orbit, slot)
+  require shortfall_at(forecast, resource, orbit, slot) > 0
+  claim is_never_fresh_again(forecast, resource, orbit, slot)
+
+  prove every later in 2..orbit + 1 {
+    every at in 0..forecast.flows.size {
+      if later < orbit or at <= slot {
+        spare_at(forecast, resource, later, at) < resource.held(forecast.capacity)
+      }
+    }
+  } by {
+    not_fresh_at(forecast, resource, orbit, slot, later, at)
+  }
+}
+
+proof fn not_fresh_at(
+  forecast: Forecast,
+  resource: Resource,
+  orbit: Int,
+  slot: Int,
+  later: Int,
+  at: Int,
+) {
+  require is_clear_before(forecast, orbit, slot), shortfall_at(forecast, resource, orbit, slot) > 0
+  require 2 <= later <= orbit, 0 <= at < forecast.flows.size, later < orbit or at <= slot
+  claim spare_at(forecast, resource, later, at) < resource.held(forecast.capacity)
+
+  // Orbit 1 wasn't short in that slot, so the level falls from orbit to orbit.
+  start = orbits.spare_before(forecast, resource, 1)
+  prove orbits.is_clear(forecast, 1) and not orbits.is_short_at(forecast, 1, slot)
+  last = orbits.spare_before(forecast, resource, orbit)
+  if start <= last {
+    orbits.more_is_never_worse(forecast, resource, start, last, slot)
+  }
+
+  orbits.drift_is_one_way(forecast, resource, 1, orbit)
+  orbits.drift_is_one_way(forecast, resource, later - 1, later)
+
+  // So if `later` were fresh there, the orbit before it would be too, and they'd go on alike.
+  less = orbits.spare_before(forecast, resource, later)
+  more = orbits.spare_before(forecast, resource, later - 1)
+  orbits.more_is_never_worse(forecast, resource, less, more, at)
+  if spare_at(forecast, resource, later, at) < resource.held(forecast.capacity) { return }
+  if later == orbit {
+    orbits.equal_levels_stay_equal(forecast, resource, less, more, at, slot)
+    prove orbits.is_clear(forecast, later - 1) and not orbits.is_short_at(forecast, later - 1, slot)
+  } else {
+    orbits.equal_levels_stay_equal(forecast, resource, less, more, at, forecast.flows.size)
+    orbits.no_change_lasts(forecast, resource, later, orbit)
+    prove orbits.is_clear(forecast, later) and not orbits.is_short_at(forecast, later, slot)
+  }
+}
+
+proof fn whole_orbits_add_up(
+  plan: Plan,
+  resource: Resource,
+  item: Equipment,
+  first: Size,
+  orbit: Int,
+) {
+  require orbit >= 1
+  decreases orbit
+  claim demand_until(plan, resource, item, first, orbit, plan.slots.size)
+    == demand_over(plan, resource, item, first, plan.slots.size)
+      + (orbit - 1) * demand_over(plan, resource, item, 0, plan.slots.size)
+
+  if orbit > 1 { whole_orbits_add_up(plan, resource, item, first, orbit - 1) }
 }
