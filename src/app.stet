@@ -3,7 +3,7 @@ import ./forecast { Forecast }
 import ./form { Form }
 import ./grid { Row }
 import ./inventory { Entry }
-import ./orbits { Orbit, forecast_for }
+import ./orbits { Orbit, forecast_for, is_clear_before }
 import ./outlook { Outlook }
 import ./plan { Plan }
 
@@ -37,7 +37,9 @@ pub type App {
   claim @outlook == Outlook.of(@forecast.value)
   claim @shown.value == forecast_for(@forecast.value, @orbit)
   claim @row < grid.row_count(@plan.value) and @slot < @plan.slots.size
-  claim if @outlook is :short(_, slot) { slot < @plan.slots.size }
+  claim if @outlook is :short(orbit, slot) {
+    slot < @plan.slots.size and is_clear_before(@forecast.value, orbit, slot)
+  }
   // Any command that changes the plan is one step of undo, and no other touches the history.
   claim every pub method except [undo, redo] {
     if @plan == old @plan {

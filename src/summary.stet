@@ -73,10 +73,24 @@ pub fn show_verdict(app: App) {
     }
     :ends_worse => {
       ui.text("Not repeatable: the orbit ends with {losses(forecast)}.", style: bad)
-      ui.text("There's no shortage in this orbit, but the next would start worse off.")
+      show_outlook(app)
     }
     :short(slot) => for shortage in shortages_in(app.plan.value, forecast, 1, slot) {
       show_shortage(app, shortage)
+    }
+  }
+}
+
+fn show_outlook(app: App) {
+  match app.outlook {
+    :short(orbit, slot) => for shortage in shortages_in(
+      app.plan.value, app.forecast.value, orbit, slot,
+    ) {
+      show_shortage(app, shortage)
+    }
+    :settles(orbit, start) => {
+      amounts = "{energy_text(start.charge)} and {data_text(start.stored)}"
+      ui.text("It never runs short. From orbit {orbit} on, each starts with {amounts}.")
     }
   }
 }
@@ -90,11 +104,22 @@ fn losses(forecast: Forecast) -> Text {
   parts.join(" and ")
 }
 
+table capitalized(resource: Resource) -> Str {
+  :power  => "Power"
+  :memory => "Memory"
+}
+
+// A shortage in orbit 1 is the verdict. A later one is the outlook, which names its orbits.
 fn show_shortage(app: App, shortage: Shortage) {
   resource = shortage.resource
+  (opening, since) = if shortage.orbit == 1 {
+    ("Not repeatable: {resource.name} first runs short in", "since")
+  } else {
+    ("{capitalized(resource)} first runs short in orbit {shortage.orbit},", "since orbit 1,")
+  }
+
   place = "slot {shortage.slot + 1} ({clock_text(app.plan.start_of(shortage.slot))})"
-  size = resource.amount_text(shortage.amount)
-  ui.text("Not repeatable: {resource.name} first runs short in {place}, by {size}.", style: bad)
+  ui.text("{opening} {place}, by {resource.amount_text(shortage.amount)}.", style: bad)
 
   total = shortage.contributors.sum(contributor => contributor.amount)
   largest = shortage.contributors.first_items(contributors_shown).map(contributor => {
@@ -102,5 +127,5 @@ fn show_shortage(app: App, shortage: Shortage) {
     "{contributor.name} {resource.amount_text(contributor.amount)} ({percent}%)"
   })
 
-  ui.text("Largest users since slot {shortage.since + 1}: {largest.join(", ")}.")
+  ui.text("Largest users {since} slot {shortage.since + 1}: {largest.join(", ")}.")
 }

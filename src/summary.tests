@@ -2,9 +2,10 @@ import ./driver { Driver, line_of }
 import ./equipment { Equipment, Mode }
 import ./example { example_plan }
 import ./model
+import ./orbits { Orbit }
 import ./plan { Plan, Satellite, Slot }
 import ./resource { Resource }
-import ./samples { Sample, with_row }
+import ./samples { Sample, example_with, lone_computer, with_row }
 import ./units { KilobytesPerSecond, SlotSeconds, WattHours, Watts }
 
 test "the figures are for the slot at the cursor, and for the orbit" {
@@ -83,7 +84,8 @@ test "the screen explains the model's first shortage, and no other" (sample: Sam
   first = model.shortages(sample).first_where(found => not found.is_empty()) else []
   var driver = Driver.new(sample.plan())
   screen = driver.press("").words().list().join(" ")
-  expect screen.count("runs short") == first.size
+  expect screen.count("runs short in slot") == first.size
+  if not first.is_empty() { expect screen.count("runs short") == first.size }
 
   for shortage in first {
     resource = shortage.resource
@@ -116,6 +118,123 @@ test "the screen calls a plan repeatable just when the model does" (sample: Samp
     expect reason.contains("less charge") == is_drained
     expect reason.contains("less free memory") == is_filled
   }
+}
+
+// Returns the verdict and any outlook as one line.
+fn verdict_on(screen: Str) -> Text {
+  lines = screen.lines()
+  table_end = lines.find_where(line => line.starts_with("Whole")) else panic("no table")
+  lines[table_end + 1..lines.size - 1].join(" ").words().list().join(" ")
+}
+
+fn verdict_for(plan: Plan) -> Text {
+  var driver = Driver.new(plan)
+  verdict_on(driver.press(""))
+}
+
+test "a plan that ends worse off may settle, and still isn't repeatable" {
+  (start, orbit) = each((3, 4), (5, 2))
+  var plan = example_with(solar_watts: 3, start_watt_hours: WattHours.units(start * 1000))
+  plan.satellite = Satellite { ..plan.satellite, start_megabytes: 0 }
+  drained = if start == 5 { "0.9 Wh less charge and " } else { "" }
+  expect verdict_for(plan)
+    == "Not repeatable: the orbit ends with {drained}126 kB less free memory. "
+      + "It never runs short. From orbit {orbit} on, each starts with 4.1 Wh and 126 kB."
+}
+
+test "the outlook has a later shortage of power" {
+  expect verdict_for(example_with(solar_watts: 2))
+    == "Not repeatable: the orbit ends with 0.46 Wh less charge. "
+      + "Power first runs short in orbit 7, slot 15 (1:24:00), by 0.1 Wh. "
+      + "Largest users since orbit 1, slot 1: "
+      + "Radio 5.74 Wh (34%), Computer 4.44 Wh (26%), Heater 4.4 Wh (26%)."
+}
+
+test "the outlook's contributors are counted from when the battery was last full" {
+  expect verdict_for(example_with(solar_watts: 2.4, start_watt_hours: 5))
+    == "Not repeatable: the orbit ends with 1.08 Wh less charge. "
+      + "Power first runs short in orbit 67, slot 16 (1:30:00), by 0.04 Wh. "
+      + "Largest users since orbit 1, slot 8: "
+      + "Radio 54.92 Wh (33%), Heater 42.88 Wh (26%), Computer 42.6 Wh (26%)."
+}
+
+test "the outlook has a later shortage of memory" {
+  var plan = example_plan()
+  plan.change_equipment(3, (edit radio) => {
+    radio.replace_mode(2, Mode { ..radio.modes[2], kilobytes_per_second: 4.3 })
+  })
+
+  expect verdict_for(plan)
+    == "Not repeatable: the orbit ends with 72 kB less free memory. "
+      + "Memory first runs short in orbit 8, slot 7 (0:36:00), by 10 kB. "
+      + "Largest users since orbit 1, slot 1: "
+      + "Camera 23.04 MB (90%), Computer 2.142 MB (8%), data at start 500 kB (2%)."
+}
+
+const three_hours = Satellite {
+  solar_watts: 0,
+  battery_watt_hours: 3,
+  start_watt_hours: 3,
+  memory_megabytes: 12,
+  start_megabytes: 1.2,
+}
+
+test "reaching a limit exactly is no shortage, and two in one slot are both in the outlook" {
+  var driver = Driver.new(lone_computer(three_hours, 3600, 1, 1))
+  screen = driver.press("]]")
+  expect line_of(screen, "Whole") == "Whole orbit 0 Wh 0 Wh 0 Wh 12 MB 0 B 0 B"
+  expect verdict_on(screen)
+    == "Not repeatable: the orbit ends with 1 Wh less charge and 3.6 MB less free memory. "
+      + "Power first runs short in orbit 4, slot 1 (0:00:00), by 1 Wh. "
+      + "Largest users since orbit 1, slot 1: Computer 4 Wh (100%). "
+      + "Memory first runs short in orbit 4, slot 1 (0:00:00), by 3.6 MB. "
+      + "Largest users since orbit 1, slot 1: Computer 14.4 MB (92%), data at start 1.2 MB (8%)."
+}
+
+test "a shortage that's trillions of orbits off is exact" {
+  satellite = Satellite {
+    ..three_hours,
+    solar_watts: 9999.999,
+    battery_watt_hours: 1_000_000,
+    start_watt_hours: 1_000_000,
+  }
+
+  var driver = Driver.new(lone_computer(satellite, 1, 10_000, 0))
+  screen = driver.press("g1800000000001\r")
+  expect line_of(screen, "Orbit start").starts_with("Orbit start 500000 Wh ")
+  expect verdict_on(screen)
+    == "Not repeatable: the orbit ends with <0.001 Wh less charge. "
+      + "Power first runs short in orbit 3600000000001, slot 1 (0:00:00), by <0.001 Wh. "
+      + "Largest users since orbit 1, slot 1: Computer 10000000000002.778 Wh (100%)."
+}
+
+test "only a plan that ends worse off has an outlook, and it has the model's shortages" (
+  drawn: Sample,
+) {
+  sample = each(drawn, drawn.lasting())
+  shown = verdict_for(sample.plan())
+  expect (shown.contains("runs short in orbit") or shown.contains("never runs short"))
+    == shown.starts_with("Not repeatable: the orbit ends")
+
+  later = model.first_shortages(sample, 15).filter(shortage => shortage.orbit > 1)
+  for shortage in later {
+    expect shown.count("runs short") == later.size
+    expect shown.contains(
+      "{capitalized(shortage.resource)} first runs short in orbit {shortage.orbit}, "
+        + "slot {shortage.slot + 1} ({clock_text(shortage.slot * sample.seconds)}), "
+        + "by {shortage.resource.amount_text(shortage.amount)}. "
+        + "Largest users since orbit 1, slot {shortage.since + 1}: {shortage.contributors[0].name} "
+    )
+  }
+}
+
+test "looking at an orbit changes neither the plan nor the verdict" (drawn: Sample, orbit: Orbit) {
+  plan = each(drawn, drawn.lasting()).plan()
+  var driver = Driver.new(plan)
+  first = verdict_on(driver.press(""))
+  pressed: List<Text> = ["]", "g{orbit}\r", "[", "f"]
+  for keys in pressed { expect verdict_on(driver.press(keys)) == first }
+  expect driver.app.plan.value == plan and driver.app.revision == 0
 }
 
 fn with_full_battery(size: WattHours) -> Plan {
