@@ -6,6 +6,7 @@ import ./inventory { Entry }
 import ./orbits { Orbit, forecast_for, is_clear_before }
 import ./outlook { Outlook }
 import ./plan { Plan }
+import ./shortage { Shortage, shortages_in }
 
 // A plan that undo or redo can bring back, with the place where it was changed.
 data Version { plan: Frozen<Plan>, row: Size, slot: Size }
@@ -17,6 +18,7 @@ pub type App {
   pub readonly plan: Frozen<Plan>,
   pub readonly forecast: Frozen<Forecast>,  // for orbit 1, which the verdict is about
   pub readonly outlook: Outlook,
+  pub readonly shortages: List<Shortage>,  // in the slot that the outlook names
   pub readonly orbit: Orbit = 1,
   pub readonly shown: Frozen<Forecast>,  // for `orbit`
   pub readonly revision: Int = 0,        // counts the changes to the plan
@@ -40,6 +42,7 @@ pub type App {
   claim if @outlook is :short(orbit, slot) {
     slot < @plan.slots.size and is_clear_before(@forecast.value, orbit, slot)
   }
+  claim @shortages == first_shortages(@plan.value, @forecast.value, @outlook)
   // Any command that changes the plan is one step of undo, and no other touches the history.
   claim every pub method except [undo, redo] {
     if @plan == old @plan {
@@ -59,14 +62,28 @@ pub type App {
 
 spec fn plans(versions: [Version]) -> [Frozen<Plan>] { versions.map(version => version.plan) }
 
+fn first_shortages(plan: Plan, forecast: Forecast, outlook: Outlook) -> List<Shortage> {
+  proved require if outlook is :short(orbit, slot) { is_clear_before(forecast, orbit, slot) }
+
+  :short(orbit, slot) = outlook else return []
+  shortages_in(plan, forecast, orbit, slot)
+}
+
 pub fn App.new(take plan: Plan) -> App {
   claim result.plan.value == old plan and result.past.is_empty() and result.future.is_empty()
   claim result.orbit == 1
 
   forecast = Forecast.of(plan)
   outlook = Outlook.of(forecast)
+  shortages = first_shortages(plan, forecast, outlook)
   shown = forecast_for(forecast, 1)
-  App { plan: Frozen.of(plan), forecast: Frozen.of(forecast), outlook, shown: Frozen.of(shown) }
+  App {
+    plan: Frozen.of(plan),
+    forecast: Frozen.of(forecast),
+    outlook,
+    shortages,
+    shown: Frozen.of(shown),
+  }
 }
 
 // The cursor stops at the edges of the grid.
@@ -115,6 +132,7 @@ fn App.switch_to(edit self, take version: Version) {
   @slot = min(version.slot, version.plan.slots.size - 1)
   @forecast = Frozen.of(Forecast.of(version.plan.value))
   @outlook = Outlook.of(@forecast.value)
+  @shortages = first_shortages(version.plan.value, @forecast.value, @outlook)
   @shown = Frozen.of(forecast_for(@forecast.value, @orbit))
   @plan = version.plan
   @revision += 1

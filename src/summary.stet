@@ -5,7 +5,7 @@ import ./app { App }
 import ./budget { Level, Outcome }
 import ./forecast { Forecast }
 import ./resource { Resource }
-import ./shortage { Shortage, shortages_in }
+import ./shortage { Shortage }
 import ./units { clock_text, data_text, energy_text, figure_room, gauge }
 import ./verdict { judge }
 
@@ -75,19 +75,13 @@ pub fn show_verdict(app: App) {
       ui.text("Not repeatable: the orbit ends with {losses(forecast)}.", style: bad)
       show_outlook(app)
     }
-    :short(slot) => for shortage in shortages_in(app.plan.value, forecast, 1, slot) {
-      show_shortage(app, shortage)
-    }
+    :short(_) => for shortage in app.shortages { show_shortage(app, shortage) }
   }
 }
 
 fn show_outlook(app: App) {
   match app.outlook {
-    :short(orbit, slot) => for shortage in shortages_in(
-      app.plan.value, app.forecast.value, orbit, slot,
-    ) {
-      show_shortage(app, shortage)
-    }
+    :short(_, _) => for shortage in app.shortages { show_shortage(app, shortage) }
     :settles(orbit, start) => {
       amounts = "{energy_text(start.charge)} and {data_text(start.stored)}"
       ui.text("It never runs short. From orbit {orbit} on, each starts with {amounts}.")
