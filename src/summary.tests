@@ -142,6 +142,12 @@ test "a plan that ends worse off may settle, and still isn't repeatable" {
       + "It never runs short. From orbit {orbit} on, each starts with 4.1 Wh and 126 kB."
 }
 
+test "a plan has only settled once both its charge and its data have" {
+  expect verdict_for(example_with(solar_watts: 3, start_watt_hours: 5))
+    == "Not repeatable: the orbit ends with 0.9 Wh less charge. "
+      + "It never runs short. From orbit 3 on, each starts with 4.1 Wh and 126 kB."
+}
+
 test "the outlook has a later shortage of power" {
   expect verdict_for(example_with(solar_watts: 2))
     == "Not repeatable: the orbit ends with 0.46 Wh less charge. "
