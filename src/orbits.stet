@@ -80,11 +80,7 @@ fn Drift.of(first: Forecast, resource: Resource) -> Drift {
 
   capacity = Int(resource.held(first.capacity))
   var gain = 0, least = 0, most = capacity
-  for slot, flow in first.flows {
-    invariant gain == first.flows[..slot].sum(one => resource.gain(one))
-    invariant least == spare_from(first, resource, 0, slot)
-    invariant most == spare_from(first, resource, capacity, slot)
-
+  for flow in first.flows {
     step = resource.gain(flow)
     gain += step
     least = (least + step).clamp(0, capacity)
@@ -115,6 +111,8 @@ pub fn forecast_for(first: Forecast, orbit: Orbit) -> Forecast {
 
   power = Drift.of(first, :power)
   memory = Drift.of(first, :memory)
+
+  // Skipping ahead gives what flying there would, for both.
   proof orbits_take_even_steps(first, :power, power, orbit)
   proof orbits_take_even_steps(first, :memory, memory, orbit)
   start = Level {
@@ -146,9 +144,8 @@ pub fn first_orbit_where(last: Orbit, holds: fn(Orbit) -> Bool) -> Orbit {
 
   var low: Orbit = 1, high = last
   while low < high {
-    invariant low <= high <= last
-    invariant high == last or holds(high)
-    invariant low == 1 or not holds(low - 1)
+    // It turns true somewhere from `low` to `high`.
+    invariant (low == 1 or not holds(low - 1)) and (high == last or holds(high))
 
     middle = (low + high) / 2
     if holds(middle) { high = middle } else { low = middle + 1 }

@@ -206,9 +206,7 @@ fn contributions(
   claim result == suspects(plan, forecast, resource, first, orbit, last)
 
   var all = List<Contributor>()
-  for row, item in plan.equipment {
-    invariant all == suspects(plan, forecast, resource, first, orbit, last)[..row]
-
+  for item in plan.equipment {
     amount = taken_until(plan, resource, item.value, first, orbit, last + 1)
     all.push(Contributor { name: item.name, amount })
   }

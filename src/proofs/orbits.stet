@@ -60,6 +60,7 @@ proof fn rest_is_steady(first: Forecast, power: Drift, memory: Drift, orbit: Orb
   require orbit == 1 or not (power.rests_in(orbit - 1) and memory.rests_in(orbit - 1))
   claim is_steady(first, orbit) and every earlier in 1..orbit { not is_steady(first, earlier) }
 
+  // Both levels rest in this orbit. Had both rested earlier, they would in the one before it too.
   rest_is_no_change(first, :power, power, orbit)
   rest_is_no_change(first, :memory, memory, orbit)
   if orbit > 1 {

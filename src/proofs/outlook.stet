@@ -5,7 +5,6 @@ proof fn clear_in_between(first: Forecast, last: Int) {
   require is_clear(first, 1), last < 1 or is_clear(first, last)
   claim every orbit in 1..last + 1 { is_clear(first, orbit) } by {
     prove every slot in 0..first.flows.size { not is_short_at(first, orbit, slot) } by {
-      prove not is_short_at(first, 1, slot) and not is_short_at(first, last, slot)
       no_worse_than_both_ends(first, :power, orbit, last, slot)
       no_worse_than_both_ends(first, :memory, orbit, last, slot)
     }
@@ -46,8 +45,5 @@ proof fn clear_after_all(first: Forecast, steady: Int, orbit: Int) {
   if orbit > steady {
     orbits.no_change_lasts(first, :power, steady, orbit)
     orbits.no_change_lasts(first, :memory, steady, orbit)
-    prove every slot in 0..first.flows.size {
-      is_short_at(first, orbit, slot) == is_short_at(first, steady, slot)
-    }
   }
 }

@@ -177,7 +177,6 @@ proof fn not_fresh_at(
 
   // Orbit 1 wasn't short in that slot, so the level falls from orbit to orbit.
   start = orbits.spare_before(forecast, resource, 1)
-  prove orbits.is_clear(forecast, 1) and not orbits.is_short_at(forecast, 1, slot)
   last = orbits.spare_before(forecast, resource, orbit)
   if start <= last {
     orbits.more_is_never_worse(forecast, resource, start, last, slot)
@@ -193,11 +192,9 @@ proof fn not_fresh_at(
   if spare_at(forecast, resource, later, at) < resource.held(forecast.capacity) { return }
   if later == orbit {
     orbits.equal_levels_stay_equal(forecast, resource, less, more, at, slot)
-    prove orbits.is_clear(forecast, later - 1) and not orbits.is_short_at(forecast, later - 1, slot)
   } else {
     orbits.equal_levels_stay_equal(forecast, resource, less, more, at, forecast.flows.size)
     orbits.no_change_lasts(forecast, resource, later, orbit)
-    prove orbits.is_clear(forecast, later) and not orbits.is_short_at(forecast, later, slot)
   }
 }
 
