@@ -1,7 +1,10 @@
 # Notes
 
 ## Open questions about the spec
-None.
+1. Should "Charge at start" be finer than 0.001 Wh? A plan can settle between two such steps, and
+   `s` then rounds down, since any more would end worse off. If the plan needs the fraction that's
+   dropped, no start that it can hold is repeatable. For now rule 18 wins: that outlook has no
+   "Press s" line, and `s` says "There's no settled start to use."
 
 ## Rules that must always hold
 1. The battery and the memory never hold more than their capacity, or less than nothing.
@@ -32,6 +35,8 @@ None.
 16. The outlook says that a plan never runs short only if no orbit ever does. Otherwise, no slot of
     any orbit runs short before the one that it names.
 17. Looking at another orbit never changes the plan, its file or the verdict.
+18. Whenever `s` has changed my plan, the verdict is "Repeatable.", also when I open the file again.
+19. `s` changes nothing in my plan but the charge and the data that it starts with.
 
 ## Other rules
 - All slots are the same length. Within one, everything runs at once and at a steady rate, so what
