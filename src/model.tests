@@ -27,6 +27,30 @@ pub fn fly_orbits(sample: Sample, count: Size) -> List<List<Outcome>> {
   flown
 }
 
+// Returns the start of the first orbit that ends as it began, if that's one of the first `count`
+// and there's no shortage by its end.
+pub fn settled_level(sample: Sample, count: Size) -> Level? {
+  var level = start(sample)
+  for outcomes in fly_orbits(sample, count) {
+    if runs_short(outcomes) { return none }
+    end = outcomes[outcomes.size - 1].after
+    if end == level { return level }
+    level = end
+  }
+
+  none
+}
+
+pub fn is_repeatable_from(sample: Sample, level: Level) -> Bool {
+  outcomes = fly_from(sample, level)
+  end = outcomes[outcomes.size - 1].after
+  not runs_short(outcomes) and end.charge >= level.charge and end.stored <= level.stored
+}
+
+fn runs_short(outcomes: [Outcome]) -> Bool {
+  outcomes.any(outcome => outcome.energy_missing > 0 or outcome.data_lost > 0)
+}
+
 fn fly_from(sample: Sample, level: Level) -> List<Outcome> {
   var charge = Int(level.charge), stored = Int(level.stored)
   battery = start(sample).charge + sample.milliwatt_hours(sample.spare_charge) * 3600

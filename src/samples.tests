@@ -142,3 +142,21 @@ pub fn lone_computer(
   plan.add_equipment(computer)
   plan
 }
+
+// Returns a plan of three six-minute slots that starts with a full battery. A computer runs in all
+// three, and the sun fills the battery again in the second. So it settles at the battery's capacity
+// less one slot's energy, and needs one slot's energy to start with.
+pub fn sun_between_shadows(battery: WattHours, watts: Watts) -> Plan {
+  satellite = Satellite {
+    solar_watts: 20,
+    battery_watt_hours: battery,
+    start_watt_hours: battery,
+    memory_megabytes: 0,
+    start_megabytes: 0,
+  }
+
+  var plan = lone_computer(satellite, 360, watts, 0)
+  plan.resize(3)
+  for at in 0..3 { plan.set_slot(at, Slot { is_sunlit: at == 1 }) }
+  with_row(plan, 0, "111")
+}
