@@ -1,4 +1,5 @@
 // The program's state, and what each command does to it. This module knows nothing of the screen.
+import ./budget { Level }
 import ./forecast { Forecast }
 import ./form { Form }
 import ./grid { Row }
@@ -6,6 +7,8 @@ import ./inventory { Entry }
 import ./orbits { Orbit, forecast_for, is_clear_before }
 import ./outlook { Outlook }
 import ./plan { Plan }
+import ./resource { level_text }
+import ./settled
 import ./shortage { Shortage, shortages_in }
 
 // A plan that undo or redo can bring back, with the place where it was changed.
@@ -19,6 +22,7 @@ pub type App {
   pub readonly forecast: Frozen<Forecast>,  // for orbit 1, which the verdict is about
   pub readonly outlook: Outlook,
   pub readonly shortages: List<Shortage>,  // in the slot that the outlook names
+  pub readonly settled_start: Level?,
   pub readonly orbit: Orbit = 1,
   pub readonly shown: Frozen<Forecast>,  // for `orbit`
   pub readonly revision: Int = 0,        // counts the changes to the plan
@@ -43,6 +47,7 @@ pub type App {
     slot < @plan.slots.size and is_clear_before(@forecast.value, orbit, slot)
   }
   claim @shortages == first_shortages(@plan.value, @forecast.value, @outlook)
+  claim @settled_start == settled.start_for(@forecast.value, @outlook)
   // Any command that changes the plan is one step of undo, and no other touches the history.
   claim every pub method except [undo, redo] {
     if @plan == old @plan {
@@ -76,12 +81,14 @@ pub fn App.new(take plan: Plan) -> App {
   forecast = Forecast.of(plan)
   outlook = Outlook.of(forecast)
   shortages = first_shortages(plan, forecast, outlook)
+  settled_start = settled.start_for(forecast, outlook)
   shown = forecast_for(forecast, 1)
   App {
     plan: Frozen.of(plan),
     forecast: Frozen.of(forecast),
     outlook,
     shortages,
+    settled_start,
     shown: Frozen.of(shown),
   }
 }
@@ -133,6 +140,7 @@ fn App.switch_to(edit self, take version: Version) {
   @forecast = Frozen.of(Forecast.of(version.plan.value))
   @outlook = Outlook.of(@forecast.value)
   @shortages = first_shortages(version.plan.value, @forecast.value, @outlook)
+  @settled_start = settled.start_for(@forecast.value, @outlook)
   @shown = Frozen.of(forecast_for(@forecast.value, @orbit))
   @plan = version.plan
   @revision += 1
@@ -222,6 +230,16 @@ pub fn App.next_choice(edit self) {
   slot = @slot
   choice = (row.choice_in(@plan.value, slot) + 1) % row.choices(@plan.value).size
   @change_plan((edit plan) => row.choose(edit plan, slot, choice))
+}
+
+pub fn App.use_settled_start(edit self) {
+  start = @settled_start else {
+    @notice = "There's no settled start to use."
+    return
+  }
+
+  @change_plan((edit plan) => settled.set_start(edit plan, start))
+  @notice = "The plan now starts with {level_text(start)}. Press u to undo that."
 }
 
 // Applies the open form and closes it. If it's refused, it stays open and says why.

@@ -12,6 +12,7 @@ const lines: [(Str, Str)] = [
   ("z", "zoom out or in, if the orbit doesn't fit"),
   ("e", "enter equipment, and each mode's power and data rate"),
   ("o", "enter the slots, solar power, battery and memory"),
+  ("s", "start the plan where it settles"),
   ("x", "export the mode changes as a timeline"),
   ("u, r", "undo, redo"),
   ("q", "quit. The plan is saved as it changes"),

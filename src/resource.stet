@@ -42,6 +42,10 @@ pub fn Resource.amount_text(self, amount: i128, room: Size? = none) -> Text {
   }
 }
 
+pub fn level_text(level: Level) -> Text {
+  "{energy_text(level.charge)} and {data_text(level.stored)}"
+}
+
 pub fn Resource.is_all_available(self, level: Level, capacity: Level) -> Bool {
   match self {
     :power => level.charge == capacity.charge

@@ -4,7 +4,7 @@ import extra/tui { Style }
 import ./app { App }
 import ./budget { Level, Outcome }
 import ./forecast { Forecast }
-import ./resource { Resource }
+import ./resource { Resource, level_text }
 import ./shortage { Shortage }
 import ./units { clock_text, data_text, energy_text, figure_room, gauge }
 import ./verdict { judge }
@@ -83,8 +83,8 @@ fn show_outlook(app: App) {
   match app.outlook {
     :short(_, _) => for shortage in app.shortages { show_shortage(app, shortage) }
     :settles(orbit, start) => {
-      amounts = "{energy_text(start.charge)} and {data_text(start.stored)}"
-      ui.text("It never runs short. From orbit {orbit} on, each starts with {amounts}.")
+      ui.text("It never runs short. From orbit {orbit} on, each starts with {level_text(start)}.")
+      if app.settled_start is not none { ui.text("Press s to start the plan there.") }
     }
   }
 }

@@ -139,13 +139,15 @@ test "a plan that ends worse off may settle, and still isn't repeatable" {
   drained = if start == 5 { "0.9 Wh less charge and " } else { "" }
   expect verdict_for(plan)
     == "Not repeatable: the orbit ends with {drained}126 kB less free memory. "
-      + "It never runs short. From orbit {orbit} on, each starts with 4.1 Wh and 126 kB."
+      + "It never runs short. From orbit {orbit} on, each starts with 4.1 Wh and 126 kB. "
+      + "Press s to start the plan there."
 }
 
 test "a plan has only settled once both its charge and its data have" {
   expect verdict_for(example_with(solar_watts: 3, start_watt_hours: 5))
     == "Not repeatable: the orbit ends with 0.9 Wh less charge. "
-      + "It never runs short. From orbit 3 on, each starts with 4.1 Wh and 126 kB."
+      + "It never runs short. From orbit 3 on, each starts with 4.1 Wh and 126 kB. "
+      + "Press s to start the plan there."
 }
 
 test "the outlook has a later shortage of power" {

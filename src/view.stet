@@ -61,6 +61,7 @@ fn footer(app: App) {
 
 fn common_keys(edit app: App) {
   if ui.is_pressed(:char('o')) { app.form = form.satellite_form(app.plan.value) }
+  if ui.is_pressed(:char('s')) { app.use_settled_start() }
   if ui.is_pressed(:char('u')) { app.undo() }
   if ui.is_pressed(:char('r')) { app.redo() }
   if ui.is_pressed(:char('?')) { app.shows_help = true }
