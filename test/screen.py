@@ -18,6 +18,13 @@ class Screen:
                 raise AssertionError(f"no {expected} in {shown[-2000:]}")
             shown += os.read(self.terminal, 65536)
 
+    def quit(self):
+        """Presses q and returns the exit code. The terminal stays open for the last save."""
+        self.press(b"q", b"\x1b[?1049l")  # This leaves the full screen.
+        _, status = os.waitpid(self.child, 0)
+        os.close(self.terminal)
+        return os.waitstatus_to_exitcode(status)
+
     def close(self):
         """Closes the terminal, as closing its window does, and waits for the program to end."""
         os.close(self.terminal)
