@@ -10,6 +10,7 @@ import ./plan { Plan }
 import ./resource { level_text }
 import ./settled
 import ./shortage { Shortage, shortages_in }
+import ./verdict { judge }
 
 // A plan that undo or redo can bring back, with the place where it was changed.
 data Version { plan: Frozen<Plan>, row: Size, slot: Size }
@@ -47,6 +48,7 @@ pub type App {
     slot < @plan.slots.size and is_clear_before(@forecast.value, orbit, slot)
   }
   claim @shortages == first_shortages(@plan.value, @forecast.value, @outlook)
+  claim if @outlook is :settles(_, level) { level.fits_in(@forecast.capacity) }
   claim @settled_start == settled.start_for(@forecast.value, @outlook)
   // Any command that changes the plan is one step of undo, and no other touches the history.
   claim every pub method except [undo, redo] {
@@ -233,6 +235,15 @@ pub fn App.next_choice(edit self) {
 }
 
 pub fn App.use_settled_start(edit self) {
+  claim if old @settled_start is some(start) {
+    @forecast.start == start and judge(@forecast.value) is :repeatable
+  } else {
+    self == App { ..old self, notice: @notice }
+  }
+
+  claim settled.only_start_differs(old @plan.value, @plan.value)
+  claim @row == old @row and @slot == old @slot
+
   start = @settled_start else {
     @notice = "There's no settled start to use."
     return
