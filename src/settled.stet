@@ -1,8 +1,12 @@
 // Starts a plan where it settles, which makes it repeatable.
+part proofs/settled
+
 import ./budget { Level }
 import ./forecast { Forecast }
+import ./orbits { is_clear, is_steady, spare_before, spare_from }
 import ./outlook { Outlook }
 import ./plan { Plan, Satellite }
+import ./resource { Resource }
 import ./units { Megabytes, WattHours, millijoules_per_milliwatt_hour }
 import ./verdict { judge }
 

@@ -13,7 +13,7 @@ pub proof fn each_orbit_starts_where_the_last_ended(first: Forecast, orbit: Orbi
   }
 }
 
-proof fn levels_match(first: Forecast, flown: Forecast, resource: Resource, slots: Int) {
+pub proof fn levels_match(first: Forecast, flown: Forecast, resource: Resource, slots: Int) {
   require flown.capacity == first.capacity, flown.flows == first.flows
   require 0 <= slots <= first.flows.size
   decreases slots
@@ -25,7 +25,7 @@ proof fn levels_match(first: Forecast, flown: Forecast, resource: Resource, slot
 
 spec fn bounded(amount: Int, least: Int, most: Int) -> Int { min(max(amount, least), most) }
 
-proof fn slots_make_one_step(first: Forecast, resource: Resource, start: Int, slots: Int) {
+pub proof fn slots_make_one_step(first: Forecast, resource: Resource, start: Int, slots: Int) {
   require 0 <= start <= resource.held(first.capacity), 0 <= slots <= first.flows.size
   decreases slots
 
