@@ -79,11 +79,10 @@ proof fn rounded_charge_repeats(first: Forecast, orbit: Int, other: Int) {
       no_gain_keeps_the_start(first, orbit)
     }
 
+    // So in every slot, the rounded start has at least the charge that `other` has.
     prove other <= rounded
     prove every slot in 0..first.flows.size {
       spare_from(first, :power, other, slot) <= spare_from(first, :power, rounded, slot)
-    } by {
-      orbits.more_is_never_worse(first, :power, other, rounded, slot)
     }
   }
 }
@@ -110,7 +109,6 @@ proof fn no_gain_keeps_the_start(first: Forecast, orbit: Int) {
   if orbit > 1 {
     no_gain_keeps_the_start(first, orbit - 1)
     gains_no_more_than_its_flows(first, first.start.charge, first.flows.size)
-    orbits.slots_make_one_step(first, :power, first.start.charge, first.flows.size)
     orbits.slots_make_one_step(
       first,
       :power,
