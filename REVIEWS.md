@@ -45,3 +45,71 @@ and a closed terminal, but not Ctrl-C, or that a whole run's edits can go.
 - One SIGTERM, Ctrl-C or closed terminal while the screen is up, and Ctrl-Z before closing it. Each
   kept the edit.
 - Orbit 999999999999999, and the largest plan, where an edit takes about 10 ms and an export 0.5 s.
+
+## 2027-01-08, at 07b622a
+
+The code is the same as at the review above, so its bug is still open.
+
+### Bug: a run that's suspended while saving freezes the next one, which then loses its edits
+
+Input: in bash, open a plan of 10,000 slots and 100 pieces of equipment. Type `jjj1q`, and press
+Ctrl-Z 50 ms later, so that the job stops with a hidden `.plan.json.….saving~` in the folder. Open the
+same file in another terminal, and type `jjj2222`. Wait, try `q` and Ctrl-C, and close that terminal.
+
+Right answer: the second run warns that it can't save and goes on taking keys, and its edits end up
+in unsaved-plan-1.json. NOTES.md says that "a warning stays up" if a save fails, and that a plan
+that's still unsaved at the exit is copied.
+
+What it did: it froze at its first save, with no warning, and ignored every key, Ctrl-C too. It was
+still frozen after 20 s. When its terminal was closed, it died 5 s later with no copy, though the
+folder could be written, in 3 runs of 3. Resuming the first run with `fg` before then frees it, and
+the edits are copied. Nothing on the screen suggests that.
+
+It's rare: the Ctrl-Z has to come 40 to 60 ms after `q` for that plan. The example does the same, but
+only a script could time it. The freeze then lasts for as long as the first run stays stopped.
+
+### Bug: the timeline puts a `'` in the middle of some names
+
+Input: in the example, type `ea`, the name `Panels +X,-X`, Enter and `x`.
+
+Right answer: the timeline names it `Panels +X,-X`. README.md only allows a `'` before a name, and
+tells a script to take that off.
+
+What it did: it wrote `Panels +X,'-X`, so such a script is left with equipment that isn't in the plan.
+`Heater;-Y` became `Heater;'-Y`. The owner may want this guard against formulas, but then README.md
+has to describe it.
+
+### Bug: exporting to a folder gives the wrong reason
+
+Input: make a folder `out`, run with `--timeline out`, and press `x`.
+
+Right answer: the notice says that it's a folder, as the error for a plan's path does.
+
+What it did: "Not exported: out: it's a pipe, a socket or a device that can't be used here". No harm
+is done.
+
+### Gaps that could hurt a user, for the owner to decide
+- Undo's memory has no limit. With 5,760 slots and 10 pieces, a file of 1 MB, typing one row took the
+  program from 5 MB to 415 MB, and all ten to 3.8 GB. A key went from 1 ms to 8 ms. With 576 slots and
+  20 pieces, the whole grid took 90 MB.
+- After the terminal is closed, the program has only 5 s to save, which README.md and NOTES.md don't
+  say. With each sync delayed by 7 s, one close left the edits in neither the file nor a copy, and
+  left a hidden `.saving~` file. At 3 s they were kept, and `q` waited long enough in both cases.
+- A key that arrives in two parts, as over a poor connection, can edit the plan. Home, sent as Esc
+  and 80 ms later `[1~`, set the cursor's cell to mode 1, and that was saved with no notice.
+- A save splits a hard link, so the file's other name keeps the old plan. The copy of an unsaved plan
+  had mode 644, though the plan's own file had 600.
+
+### Tried on the built program, with nothing else found
+- Closing the terminal under bash, dash and tmux, also with SIGTERM, and Ctrl-Z followed by `exit` or
+  `kill %1`, each with a fresh edit and with a replaced file. All 376 runs kept the edits.
+- Syncs that are slow or fail, a limit on file size, a run killed while saving, a locked file, a
+  terminal that takes no output, a link pointed elsewhere, and a folder renamed, replaced or deleted.
+- 250 random plans of up to 576 slots and 25 pieces, scrolled, in orbits 1 to 60, against a separate
+  model: the table, and the gauges and the cell at the cursor.
+- 200 timelines, most after deletions, against the saved grid, and 33 odd names exported twice.
+- 120 runs of 70 keys, sent at once and one by one. The screens and the files were the same.
+- 24 key sequences of other terminals, 29 odd command lines, saving with a form or the help open,
+  and two shortages with long names at 80 by 24.
+
+Not tried: a file that the user may not write, since these runs were as root.
