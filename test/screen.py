@@ -1,5 +1,5 @@
 """Runs the built program on a terminal of its own, for the scripts in this folder."""
-import fcntl, os, pty, select, signal, struct, termios
+import contextlib, fcntl, os, pty, select, signal, struct, termios
 
 
 class Screen:
@@ -9,23 +9,32 @@ class Screen:
             fcntl.ioctl(0, termios.TIOCSWINSZ, struct.pack("HHHH", 24, 80, 0, 0))
             os.execve(os.environ["PROGRAM"], ["orbit", *arguments], {**os.environ, "TERM": "xterm"})
 
+    def read(self, awaited):
+        if not select.select([self.terminal], [], [], 30)[0]:
+            os.kill(self.child, signal.SIGKILL)
+            raise AssertionError(f"no {awaited}")
+        return os.read(self.terminal, 65536)
+
     def press(self, keys, expected):
         os.write(self.terminal, keys)
         shown = b""
         while expected not in shown:
-            if not select.select([self.terminal], [], [], 30)[0]:
-                os.kill(self.child, signal.SIGKILL)
-                raise AssertionError(f"no {expected} in {shown[-2000:]}")
-            shown += os.read(self.terminal, 65536)
+            shown += self.read(f"{expected} in {shown[-2000:]}")
+
+    def wait(self):
+        """Returns the exit code. It reads to the end, since a full terminal holds the program up."""
+        with contextlib.suppress(OSError):  # On Linux, that's how the end is reported.
+            while self.read("exit"):
+                pass
+        return self.close()
 
     def quit(self):
         """Presses q and returns the exit code. The terminal stays open for the last save."""
         self.press(b"q", b"\x1b[?1049l")  # This leaves the full screen.
-        _, status = os.waitpid(self.child, 0)
-        os.close(self.terminal)
-        return os.waitstatus_to_exitcode(status)
+        return self.wait()
 
     def close(self):
-        """Closes the terminal, as closing its window does, and waits for the program to end."""
+        """Closes the terminal, as closing its window does, and returns the exit code."""
         os.close(self.terminal)
-        os.waitpid(self.child, 0)
+        _, status = os.waitpid(self.child, 0)
+        return os.waitstatus_to_exitcode(status)
