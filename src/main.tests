@@ -1,5 +1,6 @@
 // These tests run the real main on a simulated machine, where waiting takes no time.
 import sim
+import unix
 import extra/tui
 import server/scenarios {
   HostProcess, becomes_true, read_file, run_command, set_disk_fault, start_command, wait,
@@ -304,6 +305,53 @@ test "however a run ends, its last edit is in a file" (happenings: List<Happenin
     expect program.wait_for_exit(5s) is not none
     scenarios.power_loss()
     expect plans_on_disk().has(edited_plan())
+  })
+}
+
+fn file_names() -> List<Text> {
+  var names = List<Text>()
+  scenarios.main_host().edit_disk((edit disk) => names = disk.files.keys().sorted())
+  names
+}
+
+// More than any one key leads to.
+const max_file_operations = 60
+
+// Calls `interfere` just before one of the file operations that `act` leads to, and the test runs
+// once for each of those. Returns false if it ran out of them first.
+fn at_each_file_operation(act: concurrent fn(), interfere: concurrent fn()) -> Bool {
+  operation = each(1..=max_file_operations)
+  (_, interfered) = sim.pause_at_file_operation(operation, 1m, () => act(), _ => interfere())
+  if operation == max_file_operations { expect interfered is none }
+  interfered is not none
+}
+
+test "once it's leaving, no signal at any point cuts short the save or the copy" with scenarios {
+  scenarios.run(main, autostart: false, () => {
+    (exit, is_replaced) = (each(Exit.all), each(false, true))
+    signal: unix.SignalKind = each(:int, :term, :hup)
+    program = start()
+    if is_replaced { write_file("plan.json", "someone else's") }
+    press(program, "jjj2", "Camera at 0:06:00")
+    _ = at_each_file_operation(
+      () => {
+        leave(program, exit)
+        expect program.wait_for_exit(5s) is not none
+      },
+      () => {
+        wait(300ms)  // Any sooner, and a second signal passes for an echo of the first.
+        program.signal(signal)
+      },
+    )
+
+    expect plans_on_disk() == [edited_plan()]
+    if is_replaced {
+      expect file_names() == ["plan.json", "unsaved-plan-1.json"]
+      expect read_file("plan.json") == "someone else's" and program.exit_code() != 0
+      expect_rescued(program, edited_plan(), "unsaved-plan-1.json")
+    } else {
+      expect file_names() == ["plan.json"]
+    }
   })
 }
 
