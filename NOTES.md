@@ -37,6 +37,8 @@
 17. Looking at another orbit never changes the plan, its file or the verdict.
 18. Whenever `s` has changed my plan, the verdict is "Repeatable.", also when I open the file again.
 19. `s` changes nothing in my plan but the charge and the data that it starts with.
+20. If the disk works, my edits are in the plan's file or a copy when the program ends, whenever
+    Ctrl-C, SIGTERM or a closed terminal comes.
 
 ## Other rules
 - All slots are the same length. Within one, everything runs at once and at a steady rate, so what
@@ -88,6 +90,8 @@
 - A plan that's still unsaved at the exit is printed as JSON, and copied to unsaved-plan-1.json in
   the working folder, or the next number that's free and isn't the plan's own file. The exit code is
   1, unless a signal ended it.
+- Once the screen has gone, Ctrl-C, SIGTERM and a closed terminal are ignored until the plan has
+  been saved, or copied and printed.
 - To keep the arithmetic exact, a plan has at most 10,000 slots of up to an hour, and 100 pieces of
   equipment. Numbers go up to 10,000 W, 1,000,000 Wh and 1,000,000 kB/s, with three decimals, and
   100,000,000 MB, with six.

@@ -7,6 +7,7 @@ import file_changes
 import io
 import json
 import screen_io { ScreenIo }
+import sockets
 import terminal
 import extra/term_ui as ui
 import ./app { App }
@@ -209,13 +210,18 @@ fn run(path: Path, timeline_path: Path) -> ui.Ending {
   claim after run_on_screen(_, _, _) failed _ { save_at_exit called }
 
   var state = open(path)
-  ending = run_on_screen(path, timeline_path, edit state) catch failure {
-    save_at_exit(path, edit state)
-    fail failure
-  }
 
-  save_at_exit(path, edit state)
-  ending
+  // The screen catches these itself while it's up. They're ignored from before then, so that
+  // there's no moment after it when one could kill the program with the plan unsaved.
+  sockets.ignore_signals([:int, :term, :hup], () => {
+    ending = run_on_screen(path, timeline_path, edit state) catch failure {
+      save_at_exit(path, edit state)
+      fail failure
+    }
+
+    save_at_exit(path, edit state)
+    ending
+  })
 }
 
 fn main() -> u8 {

@@ -315,7 +315,7 @@ fn file_names() -> List<Text> {
 }
 
 // More than any one key leads to.
-const max_file_operations = 60
+const max_file_operations = 30
 
 // Calls `interfere` just before one of the file operations that `act` leads to, and the test runs
 // once for each of those. Returns false if it ran out of them first.
