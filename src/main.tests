@@ -169,6 +169,54 @@ test "of two people who edit one plan at once, neither loses work unasked" with 
   })
 }
 
+// Two runs edit the plan, and the first leaves. Returns the second, and what the first left.
+fn start_conflict(path: Str) -> (HostProcess, Text) {
+  (first, second) = (start(path), start(path))
+  first.type_text("0")
+  expect quit(first) == 0
+  press(second, "jjj2", "Press w")
+  (second, read_file(path) else panic("the first run saved it"))
+}
+
+test "w first copies what it overwrites, unless the file is missing" with scenarios {
+  scenarios.run(main, autostart: false, () => {
+    (program, theirs) = start_conflict("plan.json")
+    press(program, "w", "The other version is in replaced-plan-1.json.")
+    expect read_file("replaced-plan-1.json") == theirs and saved_plan() == edited_plan()
+
+    write_file("plan.json", "not a plan")
+    press(program, "2", "Press w")
+    press(program, "w", "The other version is in replaced-plan-2.json.")
+    expect read_file("replaced-plan-2.json") == "not a plan"
+    expect read_file("replaced-plan-1.json") == theirs
+
+    scenarios.remove_file("plan.json")
+    press(program, "0", "Press w")
+    program.type_text("w")
+    expect becomes_true(1s, () => saved_plan() == with_row(example_plan(), 1, "220"))
+    expect read_file("replaced-plan-3.json") is none and not screen(program).contains("version")
+    expect quit(program) == 0
+  })
+}
+
+test "w says why it can't make its copy, and overwrites nothing until it can" with scenarios {
+  scenarios.run(main, autostart: false, () => {
+    write_file("team/plan.json", json.encode(example_plan()))
+    (program, theirs) = start_conflict("team/plan.json")
+    scenarios.main_host().edit_disk((edit disk) => disk.denied = ["replaced-plan-1.json"])
+    press(program, "w", "Can't copy the other version")
+    scenarios.main_host().edit_disk((edit disk) => disk.denied.clear())
+    wait(2s)
+    expect screen(program).contains("permission denied") and screen(program).contains("Press w")
+    expect read_file("team/plan.json") == theirs
+
+    press(program, "w", "The other version is in replaced-plan-1.json.")
+    expect read_file("replaced-plan-1.json") == theirs
+    expect read_file("team/plan.json") is some(text)
+      and json.try_decode<Plan>(text) == edited_plan()
+  })
+}
+
 test "w overwrites nothing until the conflict has been shown" with scenarios {
   scenarios.run(main, autostart: false, () => {
     program = start()
