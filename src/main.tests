@@ -403,6 +403,49 @@ test "once it's leaving, no signal at any point cuts short the save or the copy"
   })
 }
 
+fn is_in_some_file(bytes: [u8]) -> Bool {
+  file_names().any(name => scenarios.read_file_bytes(name) == bytes)
+}
+
+test "whatever fails during w, nothing that was in a file is lost" (theirs: List<u8>)
+    with scenarios {
+  scenarios.run(main, autostart: false, () => {
+    program = start()
+    write_file("plan.json", theirs)
+    write_file("replaced-plan-1.json", "an earlier one")
+    press(program, "jjj2", "Press w")
+    simulate(() => {
+      program.type_text("w")
+      wait(1s)
+    })
+
+    scenarios.power_loss()
+    expect is_in_some_file(theirs) and read_file("replaced-plan-1.json") == "an earlier one"
+  })
+}
+
+test "a version that's written at any point of w's copying isn't lost either" with scenarios {
+  scenarios.run(main, autostart: false, () => {
+    program = start()
+    write_file("plan.json", "their first")
+    press(program, "jjj2", "Press w")
+    has_written = at_each_file_operation(
+      () => {
+        program.type_text("w")
+        wait(100ms)
+      },
+      () => {
+        // No save can notice a write in the instant before its rename.
+        is_saving = file_names().any(name => name.starts_with(".plan.json"))
+        write_file(if is_saving { "elsewhere" } else { "plan.json" }, "their second")
+      },
+    )
+
+    wait(1s)
+    if has_written { expect is_in_some_file("their second") }
+  })
+}
+
 test "a copy of an unsaved plan replaces no file, and can be opened" with scenarios {
   scenarios.run(main, autostart: false, () => {
     program = start()
