@@ -39,6 +39,7 @@
 19. `s` changes nothing in my plan but the charge and the data that it starts with.
 20. If the disk works, my edits are in the plan's file or a copy when the program ends, whenever
     Ctrl-C, SIGTERM or a closed terminal comes.
+21. `w` never overwrites anything that it hasn't first safely copied, and no copy replaces a file.
 
 ## Other rules
 - All slots are the same length. Within one, everything runs at once and at a steady rate, so what
@@ -83,6 +84,8 @@
 - If a save fails, a warning stays up and it's tried again. If something else has changed the file,
   it's overwritten only after `w`. What a failed save left in the file doesn't count as someone
   else's change, and nor does the very text that's being saved.
+- The copy that `w` makes is numbered as an unsaved plan's is, below. If it can't be written, the
+  reason stays up until the next key, and `w` is still offered.
 - After any edit in a run, even one that was undone, the exit reads the file. If it was replaced,
   was deleted or can't be read, the plan is unsaved, and the file is left as it's found. The same
   plan with other spacing counts as saved. The file isn't watched between edits.

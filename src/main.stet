@@ -40,8 +40,14 @@ type State {
   has_conflict: Bool = false,
 }
 
-// Only a save or an export changes a file.
-claim never uses files except [files.read, PlanFile.save, plan_file.save_copy, timeline.export]
+// Only a save, a copy or an export changes a file.
+claim never uses files except [
+  files.read,
+  PlanFile.save,
+  PlanFile.back_up,
+  plan_file.save_copy,
+  timeline.export,
+]
 
 // Creates the file if it's missing, so that a mistake in its path shows before any work is done.
 fn open(path: Path) -> State {
@@ -85,17 +91,31 @@ fn State.save(edit self, path: Path) {
   @saved_revision = @app.revision
 }
 
+// If there's no copy, the next save still finds the file changed, and so `w` is offered again.
+fn allow_overwrite(path: Path, edit state: State) {
+  claim state.file == old state.file
+    or any PlanFile.back_up returned backed_up { state.file.value == backed_up.0 }
+
+  (file, copy_path) = PlanFile.back_up(path) catch e {
+    state.app.notice = "Can't copy the other version: {e.unquoted()}"
+    return
+  }
+
+  state.file = Frozen.of(file)
+  if copy_path is some(kept) {
+    state.app.notice = "The other version is in {kept.display().trim_prefix("./")}."
+  }
+}
+
 // After a failure, the warning stays up and the save is tried again.
 fn autosave(path: Path, edit state: State) {
   if state.is_saved() { return }
   overwrites = state.has_conflict and ui.is_pressed(:char('w'))
   if not (ui.every("save", save_interval) or overwrites) { return }
+  if overwrites { allow_overwrite(path, edit state) }
 
   (state.has_conflict, state.app.warning) = (false, "")
-  {
-    if overwrites { state.file = Frozen.of(PlanFile.as_it_is(path)) }
-    state.save(path)
-  } catch e {
+  state.save(path) catch e {
     state.has_conflict = e.reason is :changed
     state.app.warning = if state.has_conflict {
       "Not saved: something else has changed the file. Press w to overwrite it."

@@ -207,7 +207,7 @@ test "w says why it can't make its copy, and overwrites nothing until it can" wi
     press(program, "w", "Can't copy the other version")
     scenarios.main_host().edit_disk((edit disk) => disk.denied.clear())
     wait(2s)
-    expect screen(program).contains("permission denied") and screen(program).contains("Press w")
+    expect screen(program).contains("access is denied") and screen(program).contains("Press w")
     expect read_file("team/plan.json") == theirs
 
     press(program, "w", "The other version is in replaced-plan-1.json.")
@@ -362,15 +362,12 @@ fn file_names() -> List<Text> {
   names
 }
 
-// More than any one key leads to.
-const max_file_operations = 30
-
 // Calls `interfere` just before one of the file operations that `act` leads to, and the test runs
-// once for each of those. Returns false if it ran out of them first.
-fn at_each_file_operation(act: concurrent fn(), interfere: concurrent fn()) -> Bool {
-  operation = each(1..=max_file_operations)
+// once for each of those. There have to be fewer than `limit`. Returns false after the last.
+fn at_each_file_operation(limit: Int, act: concurrent fn(), interfere: concurrent fn()) -> Bool {
+  operation = each(1..=limit)
   (_, interfered) = sim.pause_at_file_operation(operation, 1m, () => act(), _ => interfere())
-  if operation == max_file_operations { expect interfered is none }
+  if operation == limit { expect interfered is none }
   interfered is not none
 }
 
@@ -382,6 +379,7 @@ test "once it's leaving, no signal at any point cuts short the save or the copy"
     if is_replaced { write_file("plan.json", "someone else's") }
     press(program, "jjj2", "Camera at 0:06:00")
     _ = at_each_file_operation(
+      30,
       () => {
         leave(program, exit)
         expect program.wait_for_exit(5s) is not none
@@ -430,6 +428,7 @@ test "a version that's written at any point of w's copying isn't lost either" wi
     write_file("plan.json", "their first")
     press(program, "jjj2", "Press w")
     has_written = at_each_file_operation(
+      60,
       () => {
         program.type_text("w")
         wait(100ms)

@@ -50,8 +50,16 @@ fn PlanFile.recognize_own_work(edit self, path: Path, bytes: [u8]) {
   @unconfirmed = none
 }
 
-// Returns a PlanFile whose next save may replace whatever the file holds now.
-pub fn PlanFile.as_it_is(path: Path) -> PlanFile { PlanFile { known: regular_file.snapshot(path) } }
+// Copies whatever the file holds now. Returns a PlanFile whose next save may replace just that, and
+// the copy's name, which is none if the file is missing.
+pub fn PlanFile.back_up(path: Path) -> (PlanFile, Path?) {
+  claim if succeeds and result.0.known.bytes is some(held) { io.save_new(data: held) returned _ }
+
+  file = PlanFile { known: regular_file.snapshot(path) }
+  bytes = file.known.bytes else return (file, none)
+  copy_path = save_numbered(:replaced, bytes, path)
+  (file, copy_path)
+}
 
 // Fails, with the reason, unless opening the file would give this plan.
 pub fn confirm(path: Path, plan: Plan) {
@@ -60,18 +68,31 @@ pub fn confirm(path: Path, plan: Plan) {
   if held != plan { fail io.error(path, :changed) }
 }
 
-// Saves the plan in the working folder, under the first name that's free, and returns that name.
-// The name of its own file, `original`, is never free, since a deleted file has to stay deleted.
+// Copies a plan that couldn't be saved in `original`, and returns the copy's name.
 pub fn save_copy(plan: Plan, original: Path) -> Path {
   claim before io.save_new(_, written, _) { json.means_as_saved(written, plan) }
   claim if succeeds { io.save_new returned _ }
   claim never uses files except [io.is_within, io.save_new]
 
-  bytes = file_bytes(plan)
+  save_numbered(:unsaved, file_bytes(plan), original)
+}
+
+type CopyKind = unsaved | replaced
+
+// Saves a copy in the working folder, under the first name that's free, and returns that name.
+// The name of the plan's file, `original`, is never free, since a deleted file has to stay deleted.
+fn save_numbered(kind: CopyKind, bytes: [u8], original: Path) -> Path {
+  claim before io.save_new(_, written, _) { written == bytes }
+  claim if succeeds { io.save_new(data: bytes) returned _ }
+  claim never uses files except [io.is_within, io.save_new]
+
   var number = 0
   loop {
     number += 1
-    path: Path = "unsaved-plan-{number}.json"
+    path: Path = match kind {
+      :unsaved => "unsaved-plan-{number}.json"
+      :replaced => "replaced-plan-{number}.json"
+    }
 
     // Unlike `is_same_file`, this works for a missing file. A path that can't be followed mustn't
     // stop the copy.
