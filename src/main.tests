@@ -445,6 +445,94 @@ test "a version that's written at any point of w's copying isn't lost either" wi
   })
 }
 
+// Each way that a run writes a file, and the key that starts it once there's an edit.
+table Writing  | key: Str | needs_conflict: Bool {
+  save         | "q"      | false
+  copy_at_exit | "q"      | true
+  overwrite    | "w"      | true
+  export       | "x"      | false
+}
+
+test "wherever one run is suspended, another answers its keys and keeps its edits" with scenarios {
+  scenarios.run(main, autostart: false, () => {
+    (writing, exit) = (each(Writing.all), each(Exit.quits, Exit.hangs_up))
+    first = start()
+    if writing.needs_conflict { write_file("plan.json", json.encode(example_plan())) }
+    press(first, "jjj1", if writing.needs_conflict { "Press w" } else { "Camera at 0:06:00" })
+    _ = at_each_file_operation(
+      60,
+      () => {
+        first.type_text(writing.key)
+        wait(10s)  // The first run is only held for as long as this lasts.
+      },
+      () => {
+        second = start()
+        if writing.needs_conflict { write_file("plan.json", "someone else's") }
+        second.type_text("jjj2")
+        for at, key in ["l", "w", "x"] {
+          second.type_text("{key}]")
+          wait(1s)
+          expect screen(second).contains("Showing orbit {at + 2}")
+        }
+
+        expect saved_plan() == edited_plan() or screen(second).contains("Not saved")
+        leave(second, exit)
+        expect second.wait_for_exit(5s) is not none and plans_on_disk().has(edited_plan())
+      },
+    )
+  })
+}
+
+// Returns a run that's suspended in its save, before it has replaced or created the file.
+fn suspended_in_save(keys: Str) -> HostProcess {
+  set_disk_fault(:slow(1s))
+  program = start_command("plan.json", has_terminal: true)
+  program.type_text(keys)
+  wait(100ms)
+  program.signal(:stop)
+  set_disk_fault(:ok)
+  program
+}
+
+test "a save that another run holds up is reported, and tried again" with scenarios {
+  scenarios.run(main, autostart: false, () => {
+    second = start()
+    first = suspended_in_save("jjj1q")
+    press(second, "jjj2", "Not saved: another run is busy with the file.")
+    press(second, "l", "Camera at 0:12:00")
+    if each(true, false) {
+      first.signal(:cont)
+      expect first.wait_for_exit(5s) == 0
+      press(second, "", "Press w")
+      expect saved_plan() == with_first_mode(1)
+    } else {
+      first.signal(:kill)
+      wait(1s)
+      expect saved_plan() == edited_plan() and not screen(second).contains("Not saved")
+    }
+  })
+}
+
+test "a run doesn't wait for one that was suspended while creating the plan" with scenarios {
+  scenarios.run(main, autostart: false, () => {
+    _ = suspended_in_save("")
+    second = start_command("plan.json", has_terminal: true)
+    expect second.wait_for_exit(1s) == 1 and second.stderr().contains("can't create the plan")
+  })
+}
+
+test "a slow disk isn't taken for another run" with scenarios {
+  scenarios.run(main, autostart: false, () => {
+    program = start()
+    set_disk_fault(:slow(7s))
+    program.type_text("jjj2")
+    wait(each(0s, 20s))
+    program.type_text("q")
+    expect program.wait_for_exit(20s) == 0 and saved_plan() == edited_plan()
+    expect not program.terminal_output().contains("busy")
+  })
+}
+
 test "a copy of an unsaved plan replaces no file, and can be opened" with scenarios {
   scenarios.run(main, autostart: false, () => {
     program = start()
