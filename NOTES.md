@@ -38,7 +38,7 @@
 18. Whenever `s` has changed my plan, the verdict is "Repeatable.", also when I open the file again.
 19. `s` changes nothing in my plan but the charge and the data that it starts with.
 20. If the disk works, my edits are in the plan's file or a copy when the program ends, whenever
-    Ctrl-C, SIGTERM or a closed terminal comes.
+    Ctrl-C, SIGTERM or a closed terminal comes, and even if another run is suspended.
 21. `w` never overwrites anything that it hasn't first safely copied, and no copy replaces a file.
 
 ## Other rules
@@ -84,6 +84,9 @@
 - If a save fails, a warning stays up and it's tried again. If something else has changed the file,
   it's overwritten only after `w`. What a failed save left in the file doesn't count as someone
   else's change, and nor does the very text that's being saved.
+- A save or an export waits 0.1 s for another run that's writing the same file, and then fails. If
+  that's while creating a new plan's file, the program doesn't start. A copy skips a number that
+  another run is writing.
 - The copy that `w` makes is numbered as an unsaved plan's is, below. If it can't be written, the
   reason stays up until the next key, and `w` is still offered.
 - After any edit in a run, even one that was undone, the exit reads the file. If it was replaced,

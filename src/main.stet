@@ -117,10 +117,10 @@ fn autosave(path: Path, edit state: State) {
   (state.has_conflict, state.app.warning) = (false, "")
   state.save(path) catch e {
     state.has_conflict = e.reason is :changed
-    state.app.warning = if state.has_conflict {
-      "Not saved: something else has changed the file. Press w to overwrite it."
-    } else {
-      "Not saved: {e.unquoted()}"
+    state.app.warning = match e.reason {
+      :changed => "Not saved: something else has changed the file. Press w to overwrite it."
+      :busy => "Not saved: another run is busy with the file."
+      else => "Not saved: {e.unquoted()}"
     }
   }
 }
@@ -128,6 +128,7 @@ fn autosave(path: Path, edit state: State) {
 fn export_timeline(path: Path, edit app: App) {
   timeline.export(app.plan.value, path) catch e {
     app.notice = match e {
+      io.Error { reason: :busy, .. } => "Not exported: another run is busy with the file."
       io.Error(reason) => "Not exported: {reason.unquoted()}"
       timeline.NotATimeline(_) =>
         "Not exported: {path.display()} holds something other than a timeline."

@@ -26,15 +26,15 @@ fn file_bytes(plan: Plan) -> List<u8> {
 // Fails with `changed`, and writes nothing, if something else has changed the file.
 pub fn PlanFile.save(edit self, path: Path, plan: Plan) {
   // What's written reads back as this plan.
-  claim before Snapshot.replace_if_unchanged(_, target, written) {
+  claim before regular_file.replace_if_unchanged(_, target, written) {
     target == path and json.means_as_saved(written, plan)
   }
 
-  claim if succeeds { Snapshot.replace_if_unchanged returned _ }
+  claim if succeeds { regular_file.replace_if_unchanged returned _ }
 
   bytes = file_bytes(plan)
   @recognize_own_work(path, bytes)
-  @known.replace_if_unchanged(path, bytes, mode: 0o666) catch e {
+  regular_file.replace_if_unchanged(@known, path, bytes) catch e {
     if e.reason is not :changed { @unconfirmed = bytes }
     fail e
   }
@@ -98,7 +98,9 @@ fn save_numbered(kind: CopyKind, bytes: [u8], original: Path) -> Path {
     // stop the copy.
     is_original = io.is_within(original, path) catch _ { false }
     if is_original { continue }
-    io.save_new(path, bytes) catch io.Error { reason: :exists, .. } { continue }
+
+    // A name is busy while another run is writing it, and that run may be suspended.
+    io.save_new(path, bytes, wait: 0s) catch io.Error { reason: :exists | :busy, .. } { continue }
     return path
   }
 }

@@ -94,5 +94,5 @@ pub data NotATimeline {}
 pub fn export(plan: Plan, path: Path) {
   existing = regular_file.snapshot(path)
   if existing.bytes is some(bytes) and not is_only_a_timeline(bytes) { fail NotATimeline {} }
-  existing.replace_if_unchanged(path, to_csv(plan), mode: 0o666)
+  regular_file.replace_if_unchanged(existing, path, to_csv(plan))
 }

@@ -6,7 +6,7 @@ TOP = os.getcwd()
 
 
 def large_plan(dark_slots=0, first_modes=()):
-    """All is sunlit and off, but for the first slots, and the first piece's first modes."""
+    """All else is sunlit and off. The modes are in the row that jjj moves to."""
     modes = [
         {"name": name, "watts": watts, "kilobytes_per_second": rate}
         for name, watts, rate in [("off", 0, 0), ("standby", 0.3, 0), ("photo", 1.5, 4)]
@@ -15,7 +15,7 @@ def large_plan(dark_slots=0, first_modes=()):
         {"name": f"Unit {number}", "is_radio": False, "modes": modes, "schedule": [0] * SLOTS}
         for number in range(EQUIPMENT)
     ]
-    equipment[0]["schedule"][: len(first_modes)] = first_modes
+    equipment[1]["schedule"][: len(first_modes)] = first_modes
     return {
         "satellite": {
             "solar_watts": 3,

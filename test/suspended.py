@@ -55,7 +55,7 @@ with two_runs() as (first, second):
 
 with two_runs() as (first, second):
     os.kill(first.child, signal.SIGCONT)
-    second.press(b"", b"Press w")
+    second.press(b"", b"overwrite")  # The new warning is drawn over the old, a word at a time.
     assert read("plan.json") == large_plan(first_modes=[1])
     second.close()
 
