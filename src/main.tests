@@ -813,6 +813,34 @@ test "no key with Alt runs a command, but Esc and then that key does" with scena
   })
 }
 
+fn type_apart(program: HostProcess, first: Str, gap: Duration, second: Str) {
+  program.type_text(first)
+  wait(gap)
+  program.type_text(second)
+}
+
+test "the late part of a key isn't taken for keys of its own" with scenarios {
+  scenarios.run(main, autostart: false, () => {
+    program = start()
+    press(program, "]]jjj", "Showing orbit 3")
+    (first, second) = each(("\x1b", "[1~"), ("\x1b[", "1~"), ("\x1b", "[1;2C"), ("\x1b", "[B"))
+    type_apart(program, first, each(80ms, 400ms), second)
+    press(program, "u", "There's nothing to undo.")
+    expect screen(program).contains("Showing orbit 3")
+
+    type_apart(program, "\x1b", 1s, "[")
+    press(program, "", "Showing orbit 2")
+  })
+}
+
+test "a digit just after Esc is a key of its own" with scenarios {
+  scenarios.run(main, autostart: false, () => {
+    program = start()
+    type_apart(program, "jjj\x1b", 80ms, "2")
+    expect quit(program) == 0 and saved_plan() == edited_plan()
+  })
+}
+
 test "looking at an orbit changes neither the plan's file nor the export" with scenarios {
   scenarios.run(main, autostart: false, () => {
     contents = json.encode(example_plan()) + "  "  // A save would drop the spaces.
