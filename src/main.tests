@@ -833,6 +833,53 @@ test "the late part of a key isn't taken for keys of its own" with scenarios {
   })
 }
 
+// What follows Esc in various terminals' movement keys, some with Shift, Ctrl or Alt.
+const movement_keys: [Str] = [
+  "[A", "[D", "[H", "[F", "[1~", "[4~", "[5~", "[6~", "[7~", "[1;2C", "[1;5A", "[5;2~", "[a", "[d",
+  "[7$", "OA", "OH", "Od", "O5C", "\x1b[B", "\x1b[1~",
+]
+
+type KeyIndex = Size where it < movement_keys.size
+
+table Place | keys: Str {
+  grid      | "jjj"
+  inventory | "e"
+  form      | "e\r"
+  help      | "?"
+}
+
+test "a movement key never edits the plan, however it's split within half a second" (
+  index: KeyIndex,
+  delays: [u8; 5],
+  place: Place,
+  time_to_save: u8,
+  sync_time: u8,
+) with scenarios {
+  scenarios.run(main, autostart: false, () => {
+    program = start()
+
+    // No key is read during this edit's save, which may begin between two parts and outlast them.
+    set_disk_fault(:slow(5ms * sync_time))
+    program.type_text("]]jjj2kkk{place.keys}")
+    wait(510ms - 2ms * time_to_save)
+
+    key = movement_keys[index]
+    program.type_text("\x1b")
+    var time_left = 499ms
+    for at, byte in key.bytes {
+      delay = min(2ms * delays[at], time_left)
+      time_left -= delay
+      wait(delay)
+      program.type_bytes([byte])
+    }
+
+    wait(5s)
+    expect screen(program).contains("Showing orbit 3")
+    program.type_text("\r\x03")  // Enter accepts anything that was typed in a form.
+    expect program.wait_for_exit(5s) == 130 and saved_plan() == edited_plan()
+  })
+}
+
 test "a digit just after Esc is a key of its own" with scenarios {
   scenarios.run(main, autostart: false, () => {
     program = start()
