@@ -40,6 +40,7 @@
 20. If the disk works, my edits are in the plan's file or a copy when the program ends, whenever
     Ctrl-C, SIGTERM or a closed terminal comes, and even if another run is suspended.
 21. `w` never overwrites anything that it hasn't first safely copied, and no copy replaces a file.
+22. A movement key that arrives within half a second never changes my plan, wherever it's split.
 
 ## Other rules
 - All slots are the same length. Within one, everything runs at once and at a steady rate, so what
@@ -71,6 +72,9 @@
   the cell is just `+`. Off is always `·`, so it clashes with a mode named "·" but not with
   "offline". Zoomed-out cells show only the number.
 - A key with Alt runs no command. A key that follows Esc within 50 ms counts as one with Alt.
+- An `O` after Esc begins the rest of a key just as `[` does, since some terminals send their
+  movement keys that way. Esc, an arrow or a key with Ctrl is never part of a late key, so Ctrl-C
+  always works.
 - Two pieces of equipment can't share a name, and nor can two modes of one piece. Names are compared
   exactly, so "Camera" and "camera" are two names, as are the two ways to encode "é".
 - Changing the number of slots drops them from the end, or adds dark ones with everything off.

@@ -12,6 +12,7 @@ import terminal
 import extra/term_ui as ui
 import ./app { App }
 import ./example { example_plan }
+import ./late_key { LateKey }
 import ./plan { Plan }
 import ./plan_file { PlanFile }
 import ./timeline
@@ -148,6 +149,7 @@ fn run_pass(path: Path, timeline_path: Path, edit state: State) {
     last io.stat(path: target) returned found and (found?.kind else :file) is :file
   }
 
+  late_key.intercept()
   view.show(edit state.app)
   if ui.is_pressed(:char('x')) { export_timeline(timeline_path, edit state.app) }
   autosave(path, edit state)
@@ -157,9 +159,11 @@ fn run_pass(path: Path, timeline_path: Path, edit state: State) {
 fn run_on_screen(path: Path, timeline_path: Path, edit state: State) -> ui.Ending {
   options = ui.Options { uses_mouse: false }
   (ending, received) = terminal.full_screen(time_to_stop, screen => with ScreenIo = screen.io() {
-    ui.run(edit state, options, (edit draft, edit provider) => with ui.View = edit provider {
-      run_pass(path, timeline_path, edit draft)
-    })
+    with late_key.Input = LateKey.new(), ScreenIo = late_key.Watcher {} {
+      ui.run(edit state, options, (edit draft, edit provider) => with ui.View = edit provider {
+        run_pass(path, timeline_path, edit draft)
+      })
+    }
   }) catch e {
     fail Failure { message: "can't use the terminal: {e}" }
   }

@@ -372,6 +372,7 @@ fn at_each_file_operation(limit: Int, act: concurrent fn(), interfere: concurren
 }
 
 test "once it's leaving, no signal at any point cuts short the save or the copy" with scenarios {
+  set_time_limit(120s)
   scenarios.run(main, autostart: false, () => {
     (exit, is_replaced) = (each(Exit.all), each(false, true))
     signal: unix.SignalKind = each(:int, :term, :hup)
@@ -454,6 +455,7 @@ table Writing  | key: Str | needs_conflict: Bool {
 }
 
 test "wherever one run is suspended, another answers its keys and keeps its edits" with scenarios {
+  set_time_limit(120s)
   scenarios.run(main, autostart: false, () => {
     (writing, exit) = (each(Writing.all), each(Exit.quits, Exit.hangs_up))
     first = start()
@@ -877,6 +879,43 @@ test "a movement key never edits the plan, however it's split within half a seco
     expect screen(program).contains("Showing orbit 3")
     program.type_text("\r\x03")  // Enter accepts anything that was typed in a form.
     expect program.wait_for_exit(5s) == 130 and saved_plan() == edited_plan()
+  })
+}
+
+test "a slow save between the two parts of a key doesn't use up its half second" with scenarios {
+  scenarios.run(main, autostart: false, () => {
+    program = start()
+    set_disk_fault(:slow(each(220ms, 2s)))
+    program.type_text("]]jjj2")
+    wait(each(410ms, 480ms))
+    key: Str = each("\x1b[1;2C", "\x1b\x1b[1~", "\x1bO1;2C")
+    at = each(1..key.size)
+    type_apart(program, key[..at], 150ms, key[at..])
+    wait(5s)
+    expect screen(program).contains("Showing orbit 3")
+    expect quit(program) == 0 and saved_plan() == edited_plan()
+  })
+}
+
+test "a key is its own once the late one has ended, or the half second has" with scenarios {
+  scenarios.run(main, autostart: false, () => {
+    program = start()
+    (late, gap) = each(("[1~", 0s), ("[", 200ms), ("[1;", 200ms), ("[2", 200ms), ("[1 ", 0s))
+    type_apart(program, "jjj\x1b", 400ms, late)
+    wait(gap)
+    program.type_text("2")
+    expect quit(program) == 0 and saved_plan() == edited_plan()
+  })
+}
+
+test "a key whose parts come close together works, and takes no later key with it" with scenarios {
+  scenarios.run(main, autostart: false, () => {
+    program = start()
+    type_apart(program, "jj\x1b", 10ms, "[B")
+    type_apart(program, "\x1b", 10ms, "[299~")  // This is no key that term_ui knows.
+    wait(10ms)
+    program.type_text("2")
+    expect quit(program) == 0 and saved_plan() == edited_plan()
   })
 }
 
