@@ -749,6 +749,20 @@ test "the timeline can go in another file, or say why it can't" with scenarios {
   })
 }
 
+test "an export or a save to a folder says that it's a folder" with scenarios {
+  scenarios.run(main, autostart: false, () => {
+    scenarios.main_host().edit_disk((edit disk) => disk.folders["out"] = true)
+    program = start("plan.json --timeline out")
+    press(program, "x", "Not exported")
+    expect line_of(screen(program), "Not exported") == "Not exported: out: it's a folder"
+    expect file_names() == ["plan.json"]
+
+    scenarios.remove_file("plan.json")
+    write_file("plan.json/notes", "")
+    press(program, "0", "Not saved: plan.json: it's a folder")
+  })
+}
+
 test "the notice says when an exported plan isn't repeatable, and only then" with scenarios {
   scenarios.run(main, autostart: false, () => {
     program = start()

@@ -7,7 +7,7 @@ os.mkfifo("pipe")
 for timeline in ("/dev/stdout", "pipe"):
     screen = Screen("plan.json", "--timeline", timeline)
     screen.press(b"", b"Repeatable.")
-    screen.press(b"x", b"Not exported")
+    screen.press(b"x", f"Not exported: {timeline}: it's a pipe, a socket or a device".encode())
     screen.close()
 
 # A plan can be read from a pipe, but not saved there.
