@@ -8,7 +8,10 @@ const max_wait_for_turn = 100ms
 
 // Fails with `not_file` for a pipe or a terminal, since reading one could wait for ever.
 pub fn snapshot(path: Path) -> Snapshot {
-  if io.stat(path) is some(found) and found.kind is not :file { fail io.error(path, :not_file) }
+  if io.stat(path) is some(found) and found.kind is not :file {
+    fail io.error(path, if found.kind is :folder { :is_folder } else { :not_file })
+  }
+
   file_changes.snapshot(path)
 }
 
