@@ -7,7 +7,7 @@ import extra/tui { Event }
 
 const time_to_arrive = 500ms
 
-// Bytes that are read this quickly may have come in time, and then waited for a save to end.
+// Bytes that came in time can take this much longer to read, once any save is out of the way.
 const time_to_read = 50ms
 
 // How much has come of a key that may not be whole yet. `opened` is after its "[".
@@ -24,7 +24,7 @@ pub shared port Input = LateKey { note_read, takes }
 pub fn LateKey.new() -> LateKey { LateKey { deadline: Clock.monotonic() } }
 
 fn LateKey.note_read(edit self, bytes: [u8], began: MonotonicTime, ended: MonotonicTime) {
-  if ended > @deadline and ended - began > time_to_read { @progress = :nothing }
+  if ended > max(@deadline, began) + time_to_read { @progress = :nothing }
 
   // By now term_ui has reported all that it's going to, unless that could be the start of a paste.
   if @progress is :nothing and not "[200".starts_with(@late) { @late.clear() }
