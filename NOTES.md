@@ -1,10 +1,7 @@
 # Notes
 
 ## Open questions about the spec
-1. Should "Charge at start" be finer than 0.001 Wh? A plan can settle between two such steps, and
-   `s` then rounds down, since any more would end worse off. If the plan needs the fraction that's
-   dropped, no start that it can hold is repeatable. For now rule 18 wins: that outlook has no
-   "Press s" line, and `s` says "There's no settled start to use."
+None.
 
 ## Rules that must always hold
 1. The battery and the memory never hold more than their capacity, or less than nothing.
@@ -81,9 +78,10 @@
 - The timeline starts with every piece of equipment's mode at time 0. A plan that isn't repeatable
   can be exported, and the notice says that it isn't.
 - An export replaces an earlier timeline or an empty file, and no other file. A timeline with a
-  column or a note added is another file. One that still has only mode changes is replaced, even if
-  they were edited by hand.
-- An export or a save to a pipe or a device is refused. A plan can still be opened from a pipe.
+  column or a row of notes added is another file. One that still has only mode changes is replaced,
+  even if they were edited by hand.
+- An export or a save to a folder, a pipe or a device is refused. A plan can still be opened from a
+  pipe.
 - An edit is saved about half a second later, and at any exit. Undo goes back to the start of the run.
 - If a save fails, a warning stays up and it's tried again. If something else has changed the file,
   it's overwritten only after `w`. What a failed save left in the file doesn't count as someone

@@ -63,6 +63,19 @@ fn odd_name(pieces: [u8]) -> Name? {
   Name.of(pieces.first_items(5).map(at => name_pieces[at % name_pieces.size]).join(""))
 }
 
+test "README.md's ways to get a name back are exact" (pieces: List<u8>) {
+  name = each(odd_name(pieces), Name.of("Panels +X,-X"), Name.of("＋X;＝Y")) else return
+  var plan = example_plan()
+  plan.change_equipment(0, (edit item) => item.name = name)
+  var cell = csv.rows(to_csv(plan), ',')[1][2]
+  expect csv.unescape_formula(cell) == name
+
+  signs = "-=+@－＝＋＠".char_list()
+  if name.starts_with("'") or signs.any(sign => name.contains("'{sign}")) { return }
+  for sign in signs { cell = cell.replace("'{sign}", "{sign}") }
+  expect cell == name
+}
+
 test "an export replaces any earlier export" (sample: Sample, pieces: List<u8>)
     with Fs, Disk, FileInfo, FileControl = FakeDisk.new() {
   var earlier = sample.plan()
