@@ -165,3 +165,44 @@ test "the satellite form has the start of orbit 1, whichever is shown" {
   screen = driver.press("g999999999999999\ro").words().list().join(" ")
   expect screen.contains("Charge at start (Wh) 3 ") and screen.contains("Stored at start (MB) 0.5 ")
 }
+
+test "g takes spaces and leading zeros, and leaves an undone edit to be redone" {
+  var driver = Driver.new()
+  screen = driver.press("jjj2ug 007 \r")
+  expect screen.starts_with("Showing orbit 7 ")
+  expect line_of(screen, "Orbit start") == "Orbit start 4.1 Wh 126 kB"
+
+  redone = driver.press("r")
+  expect redone.starts_with("Showing orbit 7 ")
+  expect line_of(redone, "Orbit start") == "Orbit start 4.1 Wh 706 kB"
+  expect line_of(redone, "Whole") == "Whole orbit 4.1 Wh 0.39 Wh 0 Wh 706 kB 3.456 MB 1.152 MB"
+  expect line_of(redone, "Not")
+    == "Not repeatable: memory first runs short in slot 5 (0:24:00), by 910 kB."
+}
+
+test "fewer slots leave the same orbit up, and undo puts the cursor back" {
+  var driver = Driver.new()
+  at_shortage = driver.press("o\t\t{clear}2\rf")
+  expect at_shortage.starts_with("Showing orbit 7 ") and driver.app.slot == 14
+
+  screen = driver.press("o{clear}8\r")
+  expect screen.starts_with("Showing orbit 7 ") and driver.app.slot == 7
+  expect line_of(screen, "Orbit start") == "Orbit start 4.76 Wh 2.29 MB"
+  expect line_of(screen, "Not") == "Not repeatable: the orbit ends with 1.296 MB less free memory."
+  expect line_of(screen, "Memory first")
+    == "Memory first runs short in orbit 2, slot 5 (0:24:00), by 766 kB."
+  expect driver.press("u") == at_shortage and driver.app.slot == 14
+}
+
+test "only the first field that's wrong is reported, and a refused form is no edit" {
+  var driver = Driver.new()
+  both = driver.press("o{clear}0\t{clear}0\r")
+  expect both.contains("Slots in the orbit must be a whole number from 1 to")
+  expect driver.app.form?.problem == "Slots in the orbit must be a whole number from 1 to 10000."
+  expect both.count("must be") == 1
+
+  _ = driver.press(escape)
+  expect driver.press("o\t{clear}3601\r").contains("Slot length (s) must be a whole number")
+  expect driver.app.form?.problem == "Slot length (s) must be a whole number from 1 to 3600."
+  expect driver.press("{escape}u").contains("There's nothing to undo.")
+}

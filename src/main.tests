@@ -1020,3 +1020,47 @@ test "after s the timeline is the same, and its notice has no warning" with scen
     expect read_file("timeline.csv") == exported
   })
 }
+
+test "x and w work in the equipment list, but not while the help is open" with scenarios {
+  scenarios.run(main, autostart: false, () => {
+    program = start()
+    write_file("plan.json", "notes")
+    press(program, "jjj2e", "Press w to overwrite it.")
+    press(program, "?wx", "Keys (Esc closes this)")
+    wait(1s)
+    expect file_names() == ["plan.json"] and read_file("plan.json") == "notes"
+
+    press(program, "?x", "Exported the timeline to timeline.csv. This plan isn't repeatable.")
+    expect screen(program).contains("Press w to overwrite it.")
+    expect scenarios.holds(read_file("timeline.csv"), "0,0:00:00,Camera,photo,1.5,4")
+
+    press(program, "w", "The other version is in replaced-plan-1.json.")
+    expect screen(program).contains("Equipment and modes")
+    expect not screen(program).contains("Not saved")
+    expect read_file("replaced-plan-1.json") == "notes" and quit(program) == 0
+  })
+}
+
+test "q, ? and Enter close the help, and only the next q quits" with scenarios {
+  scenarios.run(main, autostart: false, () => {
+    program = start()
+    before = screen(program)
+    press(program, "?", "Keys (Esc closes this)")
+    program.type_text(each("q", "?", "\r"))
+    wait(1s)
+    expect program.exit_code() is none and screen(program) == before
+    expect quit(program) == 0
+  })
+}
+
+test "with no plan or with --help, it says how to run it, and makes no file" with scenarios {
+  scenarios.run(main, autostart: false, () => {
+    bare = run_command("")
+    expect bare.exit_code == 2 and bare.stderr.contains("too few arguments for PLAN")
+
+    help = run_command("--help")
+    expect help.exit_code == 0 and help.stdout.contains("usage: orbit [options] PLAN")
+    expect help.stdout.lines().any(line => line.trim().starts_with("--timeline FILE"))
+    expect file_names().is_empty()
+  })
+}
