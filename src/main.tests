@@ -1,7 +1,6 @@
 // These tests run the real main on a simulated machine, where waiting takes no time.
 import sim
 import unix
-import extra/tui
 import server/scenarios {
   HostProcess, becomes_true, read_file, run_command, set_disk_fault, start_command, wait,
   write_file,
@@ -9,87 +8,63 @@ import server/scenarios {
 import ./driver { line_of }
 import ./plan { Satellite }
 import ./samples { Choice, example_with, sun_between_shadows, with_row }
-
-fn screen(program: HostProcess) -> Text {
-  var pane = tui.Pane.new(80, 24, 0)
-  _ = pane.push(program.terminal_output().bytes)
-  pane.frame(0).text()
+import ./scene {
+  Exit, at_each_file_operation, file_names, leave, plans_on_disk, press, quit, saved_plan, screen,
+  start, while_denied, with_first_mode, with_machine,
 }
-
-// Types the keys, and waits for the screen to show the text.
-fn press(program: HostProcess, keys: Str, expected: Str) {
-  program.type_text(keys)
-  expect becomes_true(2s, () => screen(program).contains(expected))
-}
-
-fn start(arguments: Str = "plan.json") -> HostProcess {
-  program = start_command(arguments, has_terminal: true)
-  press(program, "", "Sunlight")
-  program
-}
-
-fn quit(program: HostProcess) -> Int? {
-  program.type_text("q")
-  program.wait_for_exit(5s)
-}
-
-fn saved_plan() -> Plan? { json.try_decode<Plan>(try read_file("plan.json")) }
-
-// The example, after the keys "jjj2".
-fn edited_plan() -> Plan { with_row(example_plan(), 1, "2") }
 
 test "a new file starts as the example, and edits are there the next time" with scenarios {
-  scenarios.run(main, autostart: false, () => {
+  with_machine(() => {
     first = start()
     expect saved_plan() == example_plan()
     first.type_text("jjj2")
-    expect quit(first) == 0 and saved_plan() == edited_plan()
+    expect quit(first) == 0 and saved_plan() == with_first_mode(2)
     press(start(), "jjj", "Camera at 0:00:00: photo")
   })
 }
 
 test "an edit is saved within a second, with no need to quit" with scenarios {
-  scenarios.run(main, autostart: false, () => {
+  with_machine(() => {
     program = start()
     program.type_text("jjj2")
     wait(1s)
     scenarios.power_loss()
-    expect saved_plan() == edited_plan()
+    expect saved_plan() == with_first_mode(2)
   })
 }
 
 test "the last edit is saved after Ctrl-C" with scenarios {
-  scenarios.run(main, autostart: false, () => {
+  with_machine(() => {
     program = start()
     program.type_text("jjj2\x03")
-    expect program.wait_for_exit(5s) == 130 and saved_plan() == edited_plan()
+    expect program.wait_for_exit(5s) == 130 and saved_plan() == with_first_mode(2)
   })
 }
 
 test "the last edit is saved after a signal, and the terminal is put back" with scenarios {
-  scenarios.run(main, autostart: false, () => {
+  with_machine(() => {
     program = start()
     press(program, "jjj2", "Camera at 0:06:00")
     program.signal(each(:term, :hup))
-    expect program.wait_for_exit(5s) is not none and saved_plan() == edited_plan()
+    expect program.wait_for_exit(5s) is not none and saved_plan() == with_first_mode(2)
     expect not screen(program).contains("Sunlight")
   })
 }
 
 test "a signal in the middle of a save doesn't lose it" with scenarios {
-  scenarios.run(main, autostart: false, () => {
+  with_machine(() => {
     program = start()
     set_disk_fault(:slow(200ms))
     program.type_text("jjj2")
     wait(100ms * each(4..11))
     program.signal(:term)
-    expect program.wait_for_exit(5s) is not none and saved_plan() == edited_plan()
+    expect program.wait_for_exit(5s) is not none and saved_plan() == with_first_mode(2)
     expect not (program.terminal_output() + program.stderr()).contains("can't save")
   })
 }
 
 test "a file that isn't a plan is left alone" with scenarios {
-  scenarios.run(main, autostart: false, () => {
+  with_machine(() => {
     write_file("plan.json", "shopping list")
     ended = run_command("plan.json", has_terminal: true)
     expect ended.exit_code == 1 and read_file("plan.json") == "shopping list"
@@ -97,8 +72,8 @@ test "a file that isn't a plan is left alone" with scenarios {
 }
 
 test "a plan that's cut short, or from a later version, is left alone" with scenarios {
-  scenarios.run(main, autostart: false, () => {
-    whole = json.encode(edited_plan())
+  with_machine(() => {
+    whole = json.encode(with_first_mode(2))
     contents: Text = each("", whole[..whole.size - 1], `{"version":2,` + whole[1..])
     write_file("plan.json", contents)
     ended = run_command("plan.json")
@@ -108,50 +83,51 @@ test "a plan that's cut short, or from a later version, is left alone" with scen
 }
 
 test "a plan that may not be read is left alone" with scenarios {
-  scenarios.run(main, autostart: false, () => {
-    write_file("plan.json", json.encode(edited_plan()))
-    scenarios.main_host().edit_disk((edit disk) => disk.denied = ["plan.json"])
-    ended = run_command("plan.json")
-    expect ended.exit_code == 1 and ended.stderr.contains("can't read the plan")
-    scenarios.main_host().edit_disk((edit disk) => disk.denied.clear())
-    expect saved_plan() == edited_plan()
+  with_machine(() => {
+    write_file("plan.json", json.encode(with_first_mode(2)))
+    while_denied("plan.json", () => {
+      ended = run_command("plan.json")
+      expect ended.exit_code == 1 and ended.stderr.contains("can't read the plan")
+    })
+
+    expect saved_plan() == with_first_mode(2)
   })
 }
 
 test "an undo or a redo is saved like any edit" with scenarios {
-  scenarios.run(main, autostart: false, () => {
+  with_machine(() => {
     program = start()
     for keys in ["jjj2", "u", "r"] {
       program.type_text(keys)
       wait(1s)
-      expect saved_plan() == if keys == "u" { example_plan() } else { edited_plan() }
+      expect saved_plan() == if keys == "u" { example_plan() } else { with_first_mode(2) }
     }
   })
 }
 
 test "it says so if there's no terminal, or no folder for the plan" with scenarios {
-  scenarios.run(main, autostart: false, () => {
+  with_machine(() => {
     expect run_command("plan.json").stderr.contains("can't use the terminal")
     expect run_command("missing/plan.json").stderr.contains("can't create the plan")
   })
 }
 
 test "a save that fails is reported, and tried again" with scenarios {
-  scenarios.run(main, autostart: false, () => {
+  with_machine(() => {
     program = start()
     set_disk_fault(:full)
     press(program, "jjj2", "Not saved")
     expect saved_plan() == example_plan() and not screen(program).contains("Press w")
     set_disk_fault(:ok)
     wait(1s)
-    expect saved_plan() == edited_plan() and not screen(program).contains("Not saved")
+    expect saved_plan() == with_first_mode(2) and not screen(program).contains("Not saved")
   })
 }
 
 test "of two people who edit one plan at once, neither loses work unasked" with scenarios {
-  scenarios.run(main, autostart: false, () => {
+  with_machine(() => {
     programs = [start(), start()]
-    plans = [edited_plan(), with_row(example_plan(), 1, "1")]
+    plans = [with_first_mode(2), with_first_mode(1)]
     programs[0].type_text("jjj2")
     programs[1].type_text("jjj1")
     wait(2s)
@@ -179,10 +155,10 @@ fn start_conflict(path: Str) -> (HostProcess, Text) {
 }
 
 test "w first copies what it overwrites, unless the file is missing" with scenarios {
-  scenarios.run(main, autostart: false, () => {
+  with_machine(() => {
     (program, theirs) = start_conflict("plan.json")
     press(program, "w", "The other version is in replaced-plan-1.json.")
-    expect read_file("replaced-plan-1.json") == theirs and saved_plan() == edited_plan()
+    expect read_file("replaced-plan-1.json") == theirs and saved_plan() == with_first_mode(2)
 
     write_file("plan.json", "not a plan")
     press(program, "2", "Press w")
@@ -200,25 +176,22 @@ test "w first copies what it overwrites, unless the file is missing" with scenar
 }
 
 test "w says why it can't make its copy, and overwrites nothing until it can" with scenarios {
-  scenarios.run(main, autostart: false, () => {
+  with_machine(() => {
     write_file("team/plan.json", json.encode(example_plan()))
     (program, theirs) = start_conflict("team/plan.json")
-    scenarios.main_host().edit_disk((edit disk) => disk.denied = ["replaced-plan-1.json"])
-    press(program, "w", "Can't copy the other version")
-    scenarios.main_host().edit_disk((edit disk) => disk.denied.clear())
+    while_denied("replaced-plan-1.json", () => press(program, "w", "Can't copy the other version"))
     wait(2s)
     expect screen(program).contains("access is denied") and screen(program).contains("Press w")
     expect read_file("team/plan.json") == theirs
 
     press(program, "w", "The other version is in replaced-plan-1.json.")
     expect read_file("replaced-plan-1.json") == theirs
-    expect read_file("team/plan.json") is some(text)
-      and json.try_decode<Plan>(text) == edited_plan()
+    expect saved_plan("team/plan.json") == with_first_mode(2)
   })
 }
 
 test "w overwrites nothing until the conflict has been shown" with scenarios {
-  scenarios.run(main, autostart: false, () => {
+  with_machine(() => {
     program = start()
     write_file("plan.json", "someone else's")
     press(program, "jjj2w", "something else has changed the file")
@@ -227,7 +200,7 @@ test "w overwrites nothing until the conflict has been shown" with scenarios {
 }
 
 test "typing w or x in a form neither overwrites nor exports" with scenarios {
-  scenarios.run(main, autostart: false, () => {
+  with_machine(() => {
     program = start()
     write_file("plan.json", "someone else's")
     press(program, "jjj2", "Press w")
@@ -238,7 +211,7 @@ test "typing w or x in a form neither overwrites nor exports" with scenarios {
 }
 
 test "a crash or a failing disk leaves the old plan or the new one" with scenarios {
-  scenarios.run(main, autostart: false, () => {
+  with_machine(() => {
     expect quit(start()) == 0
     program = start()
     simulate(() => {
@@ -246,12 +219,12 @@ test "a crash or a failing disk leaves the old plan or the new one" with scenari
       wait(1s)
     })
 
-    expect saved_plan() == example_plan() or saved_plan() == edited_plan()
+    expect saved_plan() == example_plan() or saved_plan() == with_first_mode(2)
   })
 }
 
 test "wherever a save fails, the plan is saved once the disk works again" with scenarios {
-  scenarios.run(main, autostart: false, () => {
+  with_machine(() => {
     // Otherwise the scheduler may hold a retry for seconds after the faults are over.
     sim.set_max_delay(100ms)
     program = start()
@@ -266,7 +239,7 @@ test "wherever a save fails, the plan is saved once the disk works again" with s
 
     // The simulation may have sent a SIGTERM, which the program was still busy saving for.
     if program.wait_for_exit(time_to_stop) is some(code) {
-      expect code == 143 and saved_plan() == edited_plan()
+      expect code == 143 and saved_plan() == with_first_mode(2)
       return
     }
 
@@ -278,11 +251,11 @@ test "wherever a save fails, the plan is saved once the disk works again" with s
 }
 
 test "a save that fails after replacing the file isn't taken for someone else's" with scenarios {
-  scenarios.run(main, autostart: false, () => {
+  with_machine(() => {
     program = start()
     set_disk_fault(:error_after(1))  // The new file is synced, but its folder isn't.
     press(program, "jjj2", "Not saved")
-    expect saved_plan() == edited_plan()
+    expect saved_plan() == with_first_mode(2)
     program.type_text("1")
     wait(2s)
     set_disk_fault(:ok)
@@ -291,7 +264,7 @@ test "a save that fails after replacing the file isn't taken for someone else's"
 }
 
 test "after a failed save, someone else's change is still noticed" with scenarios {
-  scenarios.run(main, autostart: false, () => {
+  with_machine(() => {
     program = start()
     set_disk_fault(:error_after(each(0, 1)))
     press(program, "jjj2", "Not saved")
@@ -304,35 +277,10 @@ test "after a failed save, someone else's change is still noticed" with scenario
 
 type Happening = edits | undoes | waits | overwrites | other_writes | disk_fills | disk_recovers
 
-table Exit      | code: Int | unsaved_code: Int {
-  quits         | 0         | 1
-  interrupts    | 130       | 1
-  is_terminated | 143       | 143
-  hangs_up      | 129       | 129
-}
-
-fn leave(program: HostProcess, exit: Exit) {
-  match exit {
-    :quits => program.type_text("q")
-    :interrupts => program.type_text("\x03")
-    :is_terminated => program.signal(:term)
-    :hangs_up => program.signal(:hup)
-  }
-}
-
-fn plans_on_disk() -> List<Plan> {
-  var found = List<Plan>()
-  scenarios.main_host().edit_disk((edit disk) => {
-    found = disk.files.filter_map((_, bytes) => json.try_decode<Plan>(try bytes.utf8()))
-  })
-
-  found
-}
-
 // Nothing that was printed counts, since the terminal may have gone.
 test "however a run ends, its last edit is in a file" (happenings: List<Happening>, exit: Exit)
     with scenarios {
-  scenarios.run(main, autostart: false, () => {
+  with_machine(() => {
     program = start()
     press(program, "jjj", "Camera at")
     for happening in happenings.first_items(8) {
@@ -350,30 +298,14 @@ test "however a run ends, its last edit is in a file" (happenings: List<Happenin
     set_disk_fault(:ok)
     press(program, "2", "Camera at 0:06:00")
     leave(program, exit)
-    expect program.wait_for_exit(5s) is not none
     scenarios.power_loss()
-    expect plans_on_disk().has(edited_plan())
+    expect plans_on_disk().has(with_first_mode(2))
   })
-}
-
-fn file_names() -> List<Text> {
-  var names = List<Text>()
-  scenarios.main_host().edit_disk((edit disk) => names = disk.files.keys().sorted())
-  names
-}
-
-// Calls `interfere` just before one of the file operations that `act` leads to, and the test runs
-// once for each of those. There have to be fewer than `limit`. Returns false after the last.
-fn at_each_file_operation(limit: Int, act: concurrent fn(), interfere: concurrent fn()) -> Bool {
-  operation = each(1..=limit)
-  (_, interfered) = sim.pause_at_file_operation(operation, 1m, () => act(), _ => interfere())
-  if operation == limit { expect interfered is none }
-  interfered is not none
 }
 
 test "once it's leaving, no signal at any point cuts short the save or the copy" with scenarios {
   set_time_limit(120s)
-  scenarios.run(main, autostart: false, () => {
+  with_machine(() => {
     (exit, is_replaced) = (each(Exit.all), each(false, true))
     signal: unix.SignalKind = each(:int, :term, :hup)
     program = start()
@@ -381,21 +313,18 @@ test "once it's leaving, no signal at any point cuts short the save or the copy"
     press(program, "jjj2", "Camera at 0:06:00")
     _ = at_each_file_operation(
       30,
-      () => {
-        leave(program, exit)
-        expect program.wait_for_exit(5s) is not none
-      },
+      () => leave(program, exit),
       () => {
         wait(300ms)  // Any sooner, and a second signal passes for an echo of the first.
         program.signal(signal)
       },
     )
 
-    expect plans_on_disk() == [edited_plan()]
+    expect plans_on_disk() == [with_first_mode(2)]
     if is_replaced {
       expect file_names() == ["plan.json", "unsaved-plan-1.json"]
       expect read_file("plan.json") == "someone else's" and program.exit_code() != 0
-      expect_rescued(program, edited_plan(), "unsaved-plan-1.json")
+      expect_rescued(program, with_first_mode(2), "unsaved-plan-1.json")
     } else {
       expect file_names() == ["plan.json"]
     }
@@ -408,7 +337,7 @@ fn is_in_some_file(bytes: [u8]) -> Bool {
 
 test "whatever fails during w, nothing that was in a file is lost" (theirs: List<u8>)
     with scenarios {
-  scenarios.run(main, autostart: false, () => {
+  with_machine(() => {
     program = start()
     write_file("plan.json", theirs)
     write_file("replaced-plan-1.json", "an earlier one")
@@ -424,7 +353,7 @@ test "whatever fails during w, nothing that was in a file is lost" (theirs: List
 }
 
 test "a version that's written at any point of w's copying isn't lost either" with scenarios {
-  scenarios.run(main, autostart: false, () => {
+  with_machine(() => {
     program = start()
     write_file("plan.json", "their first")
     press(program, "jjj2", "Press w")
@@ -456,7 +385,7 @@ table Writing  | key: Str | needs_conflict: Bool {
 
 test "wherever one run is suspended, another answers its keys and keeps its edits" with scenarios {
   set_time_limit(120s)
-  scenarios.run(main, autostart: false, () => {
+  with_machine(() => {
     (writing, exit) = (each(Writing.all), each(Exit.quits, Exit.hangs_up))
     first = start()
     if writing.needs_conflict { write_file("plan.json", json.encode(example_plan())) }
@@ -477,9 +406,9 @@ test "wherever one run is suspended, another answers its keys and keeps its edit
           expect screen(second).contains("Showing orbit {at + 2}")
         }
 
-        expect saved_plan() == edited_plan() or screen(second).contains("Not saved")
+        expect saved_plan() == with_first_mode(2) or screen(second).contains("Not saved")
         leave(second, exit)
-        expect second.wait_for_exit(5s) is not none and plans_on_disk().has(edited_plan())
+        expect plans_on_disk().has(with_first_mode(2))
       },
     )
   })
@@ -497,7 +426,7 @@ fn suspended_in_save(keys: Str) -> HostProcess {
 }
 
 test "a save that another run holds up is reported, and tried again" with scenarios {
-  scenarios.run(main, autostart: false, () => {
+  with_machine(() => {
     second = start()
     first = suspended_in_save("jjj1q")
     press(second, "jjj2", "Not saved: another run is busy with the file.")
@@ -510,13 +439,13 @@ test "a save that another run holds up is reported, and tried again" with scenar
     } else {
       first.signal(:kill)
       wait(1s)
-      expect saved_plan() == edited_plan() and not screen(second).contains("Not saved")
+      expect saved_plan() == with_first_mode(2) and not screen(second).contains("Not saved")
     }
   })
 }
 
 test "a run doesn't wait for one that was suspended while creating the plan" with scenarios {
-  scenarios.run(main, autostart: false, () => {
+  with_machine(() => {
     _ = suspended_in_save("")
     second = start_command("plan.json", has_terminal: true)
     expect second.wait_for_exit(1s) == 1 and second.stderr().contains("can't create the plan")
@@ -524,19 +453,19 @@ test "a run doesn't wait for one that was suspended while creating the plan" wit
 }
 
 test "a slow disk isn't taken for another run" with scenarios {
-  scenarios.run(main, autostart: false, () => {
+  with_machine(() => {
     program = start()
     set_disk_fault(:slow(7s))
     program.type_text("jjj2")
     wait(each(0s, 20s))
     program.type_text("q")
-    expect program.wait_for_exit(20s) == 0 and saved_plan() == edited_plan()
+    expect program.wait_for_exit(20s) == 0 and saved_plan() == with_first_mode(2)
     expect not program.terminal_output().contains("busy")
   })
 }
 
 test "a copy of an unsaved plan replaces no file, and can be opened" with scenarios {
-  scenarios.run(main, autostart: false, () => {
+  with_machine(() => {
     program = start()
     write_file("plan.json", "someone else's")
     write_file("unsaved-plan-1.json", "an earlier one")
@@ -548,20 +477,21 @@ test "a copy of an unsaved plan replaces no file, and can be opened" with scenar
 }
 
 test "a plan that can't be copied either is still printed" with scenarios {
-  scenarios.run(main, autostart: false, () => {
+  with_machine(() => {
     program = start()
     set_disk_fault(:full)
     program.type_text("jjj2")
-    expect quit(program) == 1 and program.terminal_output().contains(json.encode(edited_plan()))
+    expect quit(program) == 1
+      and program.terminal_output().contains(json.encode(with_first_mode(2)))
     expect program.stderr().contains("it couldn't be copied")
   })
 }
 
 test "a plan that's saved at the exit leaves no copy" with scenarios {
-  scenarios.run(main, autostart: false, () => {
+  with_machine(() => {
     program = start()
     program.type_text("jjj2")
-    expect quit(program) == 0 and plans_on_disk() == [edited_plan()]
+    expect quit(program) == 0 and plans_on_disk() == [with_first_mode(2)]
   })
 }
 
@@ -576,13 +506,13 @@ fn edit_and_save(program: HostProcess) -> Plan {
 
 // The plan was printed and is in this file, which the message names.
 fn expect_rescued(program: HostProcess, plan: Plan, name: Str) {
-  expect read_file(name) is some(text) and json.try_decode<Plan>(text) == plan
+  expect saved_plan(name) == plan
   expect program.terminal_output().contains(json.encode(plan))
   expect program.stderr().contains("copied to ./{name}")
 }
 
 test "a plan whose file was replaced after its last save is kept" with scenarios {
-  scenarios.run(main, autostart: false, () => {
+  with_machine(() => {
     program = start()
     older = read_file("plan.json") else panic("it was created at the start")
     shown = edit_and_save(program)
@@ -600,7 +530,7 @@ test "a plan whose file was replaced after its last save is kept" with scenarios
 }
 
 test "a plan whose file was deleted is kept, and the file isn't brought back" with scenarios {
-  scenarios.run(main, autostart: false, () => {
+  with_machine(() => {
     program = start()
     shown = edit_and_save(program)
     scenarios.remove_file("plan.json")
@@ -612,18 +542,18 @@ test "a plan whose file was deleted is kept, and the file isn't brought back" wi
 }
 
 test "a copy doesn't bring back a deleted plan that had a copy's name" with scenarios {
-  scenarios.run(main, autostart: false, () => {
+  with_machine(() => {
     program = start(each("", "./", "/here/") + "unsaved-plan-1.json")
     program.type_text("jjj2")
     wait(1s)
     scenarios.remove_file("unsaved-plan-1.json")
     expect quit(program) == 1 and read_file("unsaved-plan-1.json") is none
-    expect_rescued(program, edited_plan(), "unsaved-plan-2.json")
+    expect_rescued(program, with_first_mode(2), "unsaved-plan-2.json")
   })
 }
 
 test "a run with no edit makes no copy, whatever became of the file" with scenarios {
-  scenarios.run(main, autostart: false, () => {
+  with_machine(() => {
     program = start()
     press(program, "jjl", "Computer at 0:06:00")
     write_file("plan.json", "notes")
@@ -632,7 +562,7 @@ test "a run with no edit makes no copy, whatever became of the file" with scenar
 }
 
 test "an edit that was undone still counts as one" with scenarios {
-  scenarios.run(main, autostart: false, () => {
+  with_machine(() => {
     program = start()
     program.type_text("jjj2u")
     wait(1s)
@@ -643,7 +573,7 @@ test "an edit that was undone still counts as one" with scenarios {
 }
 
 test "a file that holds the same plan with other spacing needs no copy" with scenarios {
-  scenarios.run(main, autostart: false, () => {
+  with_machine(() => {
     program = start()
     shown = edit_and_save(program)
     write_file("plan.json", json.encode(shown))
@@ -654,7 +584,7 @@ test "a file that holds the same plan with other spacing needs no copy" with sce
 }
 
 test "an edit that couldn't be saved needs no copy once it's undone" with scenarios {
-  scenarios.run(main, autostart: false, () => {
+  with_machine(() => {
     program = start()
     shown = if each(true, false) { edit_and_save(program) } else { example_plan() }
     set_disk_fault(:full)
@@ -665,26 +595,24 @@ test "an edit that couldn't be saved needs no copy once it's undone" with scenar
 }
 
 test "a plan that's in its file but couldn't be synced is unsaved" with scenarios {
-  scenarios.run(main, autostart: false, () => {
+  with_machine(() => {
     program = start()
     set_disk_fault(:error_after(1))
     press(program, "jjj2", "Not saved")
-    expect quit(program) == 1 and saved_plan() == edited_plan()
-    expect program.terminal_output().contains(json.encode(edited_plan()))
+    expect quit(program) == 1 and saved_plan() == with_first_mode(2)
+    expect program.terminal_output().contains(json.encode(with_first_mode(2)))
   })
 }
 
 // What the user or a teammate does. A teammate's plan is on one line, unlike any that's saved.
 type Step = edits | undoes | waits | other_saves(Choice) | other_writes | other_deletes
 
-fn with_first_mode(mode: Int) -> Plan { with_row(example_plan(), 1, "{mode}") }
-
 test "an exit copies an edited plan just when its file doesn't hold it" (
   steps: List<Step>,
   is_readable: Bool,
   exit: Exit,
 ) with scenarios {
-  scenarios.run(main, autostart: false, () => {
+  with_machine(() => {
     program = start()
     press(program, "jjj", "Camera at")
     var edits = 0, has_edited = false, is_touched = false, left: Text? = none
@@ -711,14 +639,13 @@ test "an exit copies an edited plan just when its file doesn't hold it" (
       wait(10ms)
     }
 
-    if not is_readable {
-      scenarios.main_host().edit_disk((edit disk) => disk.denied = ["plan.json"])
+    if is_readable {
+      leave(program, exit)
+    } else {
+      while_denied("plan.json", () => leave(program, exit))
     }
 
-    leave(program, exit)
-    code = program.wait_for_exit(5s)
-    scenarios.main_host().edit_disk((edit disk) => disk.denied.clear())
-
+    code = program.exit_code()
     shown = with_first_mode(edits % 3)
     if is_touched { expect read_file("plan.json") == left }
     if is_readable and not is_touched { expect saved_plan() == shown }
@@ -732,7 +659,7 @@ test "an exit copies an edited plan just when its file doesn't hold it" (
 }
 
 test "x exports the timeline, and again after an edit" with scenarios {
-  scenarios.run(main, autostart: false, () => {
+  with_machine(() => {
     program = start()
     press(program, "x", "Exported the timeline to timeline.csv.")
     expect scenarios.holds(read_file("timeline.csv"), "0,0:00:00,Camera,off,0,0")
@@ -742,7 +669,7 @@ test "x exports the timeline, and again after an edit" with scenarios {
 }
 
 test "the timeline can go in another file, or say why it can't" with scenarios {
-  scenarios.run(main, autostart: false, () => {
+  with_machine(() => {
     press(start("plan.json --timeline modes.csv"), "x", "Exported the timeline to modes.csv.")
     expect read_file("modes.csv") is not none and read_file("timeline.csv") is none
     press(start("plan.json --timeline missing/modes.csv"), "x", "Not exported: missing/modes.csv")
@@ -750,7 +677,7 @@ test "the timeline can go in another file, or say why it can't" with scenarios {
 }
 
 test "an export or a save to a folder says that it's a folder" with scenarios {
-  scenarios.run(main, autostart: false, () => {
+  with_machine(() => {
     scenarios.main_host().edit_disk((edit disk) => disk.folders["out"] = true)
     program = start("plan.json --timeline out")
     press(program, "x", "Not exported")
@@ -764,7 +691,7 @@ test "an export or a save to a folder says that it's a folder" with scenarios {
 }
 
 test "the notice says when an exported plan isn't repeatable, and only then" with scenarios {
-  scenarios.run(main, autostart: false, () => {
+  with_machine(() => {
     program = start()
     press(program, "x", "Exported")
     expect not screen(program).contains("isn't repeatable")
@@ -774,7 +701,7 @@ test "the notice says when an exported plan isn't repeatable, and only then" wit
 }
 
 test "an export replaces an empty file, but not another table" with scenarios {
-  scenarios.run(main, autostart: false, () => {
+  with_machine(() => {
     program = start()
     readings = "seconds,time,temperature\n0,0:00:00,21\n"
     write_file("timeline.csv", readings)
@@ -788,7 +715,7 @@ test "an export replaces an empty file, but not another table" with scenarios {
 }
 
 test "an export doesn't replace a timeline that someone has added a column to" with scenarios {
-  scenarios.run(main, autostart: false, () => {
+  with_machine(() => {
     notes = "seconds,time,equipment,mode,watts,kilobytes_per_second,measured\n"
       + "0,0:00:00,Computer,run,0.4,0.05,0.43\n"
     write_file("timeline.csv", notes)
@@ -798,14 +725,14 @@ test "an export doesn't replace a timeline that someone has added a column to" w
 }
 
 test "the timeline never replaces the plan" with scenarios {
-  scenarios.run(main, autostart: false, () => {
+  with_machine(() => {
     press(start("plan.json --timeline plan.json"), "x", "holds something other than a timeline")
     expect saved_plan() == example_plan()
   })
 }
 
 test "Alt-D in a form deletes a word, and not the equipment behind the form" with scenarios {
-  scenarios.run(main, autostart: false, () => {
+  with_machine(() => {
     program = start()
     press(program, "e\rs old", "Computers old")
     program.type_text("\x02\x02\x02\x1bd\r")  // Ctrl-B goes back a letter.
@@ -816,7 +743,7 @@ test "Alt-D in a form deletes a word, and not the equipment behind the form" wit
 }
 
 test "no key with Alt runs a command, but Esc and then that key does" with scenarios {
-  scenarios.run(main, autostart: false, () => {
+  with_machine(() => {
     program = start()
     press(program, each("jjj", "e", "em"), "Camera")
     for key in "2 dxq".chars { program.type_text("\x1b{key}") }
@@ -836,7 +763,7 @@ fn type_apart(program: HostProcess, first: Str, gap: Duration, second: Str) {
 }
 
 test "the late part of a key isn't taken for keys of its own" with scenarios {
-  scenarios.run(main, autostart: false, () => {
+  with_machine(() => {
     program = start()
     press(program, "]]jjj", "Showing orbit 3")
     (first, second) = each(("\x1b", "[1~"), ("\x1b[", "1~"), ("\x1b", "[1;2C"), ("\x1b", "[B"))
@@ -871,7 +798,7 @@ test "a movement key never edits the plan, however it's split within half a seco
   time_to_save: u8,
   sync_time: u8,
 ) with scenarios {
-  scenarios.run(main, autostart: false, () => {
+  with_machine(() => {
     program = start()
 
     // No key is read during this edit's save, which may begin between two parts and outlast them.
@@ -892,12 +819,12 @@ test "a movement key never edits the plan, however it's split within half a seco
     wait(5s)
     expect screen(program).contains("Showing orbit 3")
     program.type_text("\r\x03")  // Enter accepts anything that was typed in a form.
-    expect program.wait_for_exit(5s) == 130 and saved_plan() == edited_plan()
+    expect program.wait_for_exit(5s) == 130 and saved_plan() == with_first_mode(2)
   })
 }
 
 test "a slow save between the two parts of a key doesn't use up its half second" with scenarios {
-  scenarios.run(main, autostart: false, () => {
+  with_machine(() => {
     program = start()
     set_disk_fault(:slow(each(220ms, 2s)))
     program.type_text("]]jjj2")
@@ -907,42 +834,42 @@ test "a slow save between the two parts of a key doesn't use up its half second"
     type_apart(program, key[..at], 150ms, key[at..])
     wait(5s)
     expect screen(program).contains("Showing orbit 3")
-    expect quit(program) == 0 and saved_plan() == edited_plan()
+    expect quit(program) == 0 and saved_plan() == with_first_mode(2)
   })
 }
 
 test "a key is its own once the late one has ended, or the half second has" with scenarios {
-  scenarios.run(main, autostart: false, () => {
+  with_machine(() => {
     program = start()
     (late, gap) = each(("[1~", 0s), ("[", 200ms), ("[1;", 200ms), ("[2", 200ms), ("[1 ", 0s))
     type_apart(program, "jjj\x1b", 400ms, late)
     wait(gap)
     program.type_text("2")
-    expect quit(program) == 0 and saved_plan() == edited_plan()
+    expect quit(program) == 0 and saved_plan() == with_first_mode(2)
   })
 }
 
 test "a key whose parts come close together works, and takes no later key with it" with scenarios {
-  scenarios.run(main, autostart: false, () => {
+  with_machine(() => {
     program = start()
     type_apart(program, "jj\x1b", 10ms, "[B")
     type_apart(program, "\x1b", 10ms, "[299~")  // This is no key that term_ui knows.
     wait(10ms)
     program.type_text("2")
-    expect quit(program) == 0 and saved_plan() == edited_plan()
+    expect quit(program) == 0 and saved_plan() == with_first_mode(2)
   })
 }
 
 test "a digit just after Esc is a key of its own" with scenarios {
-  scenarios.run(main, autostart: false, () => {
+  with_machine(() => {
     program = start()
     type_apart(program, "jjj\x1b", 80ms, "2")
-    expect quit(program) == 0 and saved_plan() == edited_plan()
+    expect quit(program) == 0 and saved_plan() == with_first_mode(2)
   })
 }
 
 test "looking at an orbit changes neither the plan's file nor the export" with scenarios {
-  scenarios.run(main, autostart: false, () => {
+  with_machine(() => {
     contents = json.encode(example_plan()) + "  "  // A save would drop the spaces.
     write_file("plan.json", contents)
     program = start()
@@ -960,7 +887,7 @@ test "looking at an orbit changes neither the plan's file nor the export" with s
 }
 
 test "the settled start is saved, and the next run opens as repeatable" with scenarios {
-  scenarios.run(main, autostart: false, () => {
+  with_machine(() => {
     first = start()
     press(first, "o\t\t\t\t\x155\r", "Press s to start the plan there.")
     press(first, "s", "The plan now starts with 4.1 Wh and 126 kB.")
@@ -976,7 +903,7 @@ test "the settled start is saved, and the next run opens as repeatable" with sce
 }
 
 test "a start that was rounded down is still repeatable in the next run" with scenarios {
-  scenarios.run(main, autostart: false, () => {
+  with_machine(() => {
     write_file("plan.json", json.encode(sun_between_shadows(1, 4.002)))
     first = start()
     press(first, "s", "now starts with 0.599 Wh")
@@ -986,7 +913,7 @@ test "a start that was rounded down is still repeatable in the next run" with sc
 }
 
 test "with no settled start, s is no edit and the file is untouched" with scenarios {
-  scenarios.run(main, autostart: false, () => {
+  with_machine(() => {
     (plan, verdict) = each(
       (example_plan(), "Repeatable."),
       (example_with(solar_watts: 2), "runs short in orbit 7"),
@@ -1006,7 +933,7 @@ test "with no settled start, s is no edit and the file is untouched" with scenar
 }
 
 test "after s the timeline is the same, and its notice has no warning" with scenarios {
-  scenarios.run(main, autostart: false, () => {
+  with_machine(() => {
     write_file("plan.json", json.encode(example_with(solar_watts: 3, start_watt_hours: 5)))
     program = start()
     press(program, "x", "This plan isn't repeatable.")
@@ -1022,7 +949,7 @@ test "after s the timeline is the same, and its notice has no warning" with scen
 }
 
 test "x and w work in the equipment list, but not while the help is open" with scenarios {
-  scenarios.run(main, autostart: false, () => {
+  with_machine(() => {
     program = start()
     write_file("plan.json", "notes")
     press(program, "jjj2e", "Press w to overwrite it.")
@@ -1042,7 +969,7 @@ test "x and w work in the equipment list, but not while the help is open" with s
 }
 
 test "q, ? and Enter close the help, and only the next q quits" with scenarios {
-  scenarios.run(main, autostart: false, () => {
+  with_machine(() => {
     program = start()
     before = screen(program)
     press(program, "?", "Keys (Esc closes this)")
@@ -1054,7 +981,7 @@ test "q, ? and Enter close the help, and only the next q quits" with scenarios {
 }
 
 test "with no plan or with --help, it says how to run it, and makes no file" with scenarios {
-  scenarios.run(main, autostart: false, () => {
+  with_machine(() => {
     bare = run_command("")
     expect bare.exit_code == 2 and bare.stderr.contains("too few arguments for PLAN")
 
