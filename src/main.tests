@@ -7,10 +7,10 @@ import server/scenarios {
 }
 import ./driver { line_of }
 import ./plan { Satellite }
-import ./samples { Choice, example_with, sun_between_shadows, with_row }
+import ./samples { example_with, sun_between_shadows, with_row }
 import ./scene {
-  Exit, at_each_file_operation, file_names, leave, plans_on_disk, press, quit, saved_plan, screen,
-  start, while_denied, with_first_mode, with_machine,
+  Exit, Step, at_each_file_operation, file_names, leave, plans_on_disk, press, quit, saved_plan,
+  screen, start, while_denied, with_first_mode, with_machine,
 }
 
 test "a new file starts as the example, and edits are there the next time" with scenarios {
@@ -275,31 +275,20 @@ test "after a failed save, someone else's change is still noticed" with scenario
   })
 }
 
-type Happening = edits | undoes | waits | overwrites | other_writes | disk_fills | disk_recovers
-
 // Nothing that was printed counts, since the terminal may have gone.
-test "however a run ends, its last edit is in a file" (happenings: List<Happening>, exit: Exit)
+test "however a run ends, its last edit is in a file" (steps: List<Step>, exit: Exit)
     with scenarios {
   with_machine(() => {
     program = start()
     press(program, "jjj", "Camera at")
-    for happening in happenings.first_items(8) {
-      match happening {
-        :edits => program.type_text("1h")
-        :undoes => program.type_text("u")
-        :waits => wait(1s)
-        :overwrites => program.type_text("w")
-        :other_writes => write_file("plan.json", "someone else's")
-        :disk_fills => set_disk_fault(:full, optional: true)
-        :disk_recovers => set_disk_fault(:ok)
-      }
-    }
+    for step in steps.first_items(8) { step.happen(program) }
 
+    // No step gives this plan, so the last key is always an edit.
     set_disk_fault(:ok)
-    press(program, "2", "Camera at 0:06:00")
+    press(program, "02", "Camera at 0:12:00")
     leave(program, exit)
     scenarios.power_loss()
-    expect plans_on_disk().has(with_first_mode(2))
+    expect plans_on_disk().has(with_row(example_plan(), 1, "02"))
   })
 }
 
@@ -604,11 +593,11 @@ test "a plan that's in its file but couldn't be synced is unsaved" with scenario
   })
 }
 
-// What the user or a teammate does. A teammate's plan is on one line, unlike any that's saved.
-type Step = edits | undoes | waits | other_saves(Choice) | other_writes | other_deletes
+// The steps after which it's plain what the file holds.
+type PlainStep = Step where it is not :overwrites | :disk_fills | :disk_recovers
 
 test "an exit copies an edited plan just when its file doesn't hold it" (
-  steps: List<Step>,
+  steps: List<PlainStep>,
   is_readable: Bool,
   exit: Exit,
 ) with scenarios {
@@ -617,23 +606,13 @@ test "an exit copies an edited plan just when its file doesn't hold it" (
     press(program, "jjj", "Camera at")
     var edits = 0, has_edited = false, is_touched = false, left: Text? = none
     for step in steps.first_items(8) {
+      step.happen(program)
       match step {
-        :edits => {
-          program.type_text(" ")
-          (edits, has_edited) = (edits + 1, true)
-        }
-        :undoes => {
-          program.type_text("u")
-          edits = max(edits - 1, 0)
-        }
-        :waits => wait(1s)
-        :other_saves(mode) => write_file("plan.json", json.encode(with_first_mode(mode)))
-        :other_writes => write_file("plan.json", "notes")
-        :other_deletes => scenarios.remove_file("plan.json")
-      }
-
-      if step is :other_saves(_) | :other_writes | :other_deletes {
-        (is_touched, left) = (true, read_file("plan.json"))
+        :edits => (edits, has_edited) = (edits + 1, true)
+        :undoes => edits = max(edits - 1, 0)
+        :other_saves(_) | :other_writes | :other_deletes =>
+          (is_touched, left) = (true, read_file("plan.json"))
+        else => {}
       }
 
       wait(10ms)

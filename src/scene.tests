@@ -2,11 +2,13 @@
 import json
 import sim
 import extra/tui
-import server/scenarios { HostProcess, becomes_true, read_file, start_command }
+import server/scenarios {
+  HostProcess, becomes_true, read_file, set_disk_fault, start_command, wait, write_file,
+}
 import ./example { example_plan }
 import ./main
 import ./plan { Plan }
-import ./samples { with_row }
+import ./samples { Choice, with_row }
 
 // Runs `scene` on a machine that has the program, and an empty disk.
 pub fn with_machine(scene: fn()) { scenarios.run(main.main, autostart: false, scene) }
@@ -32,6 +34,34 @@ pub fn start(arguments: Str = "plan.json") -> HostProcess {
 pub fn quit(program: HostProcess) -> Int? {
   program.type_text("q")
   program.wait_for_exit(5s)
+}
+
+// What the user, a teammate or the disk does while the program runs.
+pub type Step =
+  | edits
+  | undoes
+  | waits
+  | overwrites
+  | other_saves(first_mode: Choice)
+  | other_writes
+  | other_deletes
+  | disk_fills
+  | disk_recovers
+
+// An edit gives the cursor's cell its next choice. A teammate's plan is on one line, unlike any
+// that the program saves.
+pub fn Step.happen(self, program: HostProcess) {
+  match self {
+    :edits => program.type_text(" ")
+    :undoes => program.type_text("u")
+    :waits => wait(1s)
+    :overwrites => program.type_text("w")
+    :other_saves(mode) => write_file("plan.json", json.encode(with_first_mode(mode)))
+    :other_writes => write_file("plan.json", "notes")
+    :other_deletes => scenarios.remove_file("plan.json")
+    :disk_fills => set_disk_fault(:full, optional: true)
+    :disk_recovers => set_disk_fault(:ok)
+  }
 }
 
 pub table Exit  | code: Int | unsaved_code: Int {
