@@ -33,8 +33,7 @@ pub type App {
   pub is_zoomed_out: Bool = false,
   pub shows_help: Bool = false,
   pub entry: Size = 0,
-  pub notice: Text = "",   // shown until the next key
-  pub warning: Text = "",  // shown until its cause is gone
+  pub notice: Text = "",  // shown until the next key
   pub form: Form? = none,
   past: List<Version> = [],
   future: List<Version> = [],

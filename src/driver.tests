@@ -14,7 +14,7 @@ pub fn Driver.new(take plan: Plan = example_plan(), size: (Int, Int) = (80, 24))
 
 pub fn Driver.frame(edit self) -> Frame {
   edit app = @app
-  @session.render((edit provider) => with ui.View = edit provider { view.show(edit app) })
+  @session.render((edit provider) => with ui.View = edit provider { _ = view.show(edit app, none) })
 }
 
 // Types the keys one by one, so an Esc is never part of Alt. Returns the text on the screen.

@@ -7,12 +7,16 @@ import ./form_view
 import ./grid_view
 import ./help
 import ./inventory_view
+import ./saving
 import ./summary
 import ./units { clock_text }
 
+// A command that writes a file, which the view leaves to its caller.
+pub type Request = export | overwrite
+
 // This runs again after every key or timer, so change the state only inside a handler, such as
 // `if ui.is_pressed(…)` or `if ui.every(…)`.
-pub fn show(edit app: App) {
+pub fn show(edit app: App, save_problem: saving.Problem?) -> Request? {
   ui.intercept_keys(_ => {
     app.notice.clear()
     false
@@ -25,10 +29,13 @@ pub fn show(edit app: App) {
   }
 
   summary.show_verdict(app)
+  if save_problem is some(problem) { warning(problem) }
   footer(app)
   common_keys(edit app)
+  request = file_keys(save_problem)
   form_view.show(edit app)
   help.show(edit app.shows_help)
+  request
 }
 
 fn heading(app: App) {
@@ -42,11 +49,16 @@ fn heading(app: App) {
   })
 }
 
-fn footer(app: App) {
-  if not app.warning.is_empty() {
-    ui.text(app.warning, style: Style { color: :red, reverse: true })
+fn warning(problem: saving.Problem) {
+  text: Text = match problem {
+    :conflict => "Not saved: something else has changed the file. Press w to overwrite it."
+    :failed(reason) => "Not saved: {reason}"
   }
 
+  ui.text(text, style: Style { color: :red, reverse: true })
+}
+
+fn footer(app: App) {
   if not app.notice.is_empty() {
     return ui.text(app.notice, style: Style { color: :yellow, bold: true })
   }
@@ -66,4 +78,11 @@ fn common_keys(edit app: App) {
   if ui.is_pressed(:char('r')) { app.redo() }
   if ui.is_pressed(:char('?')) { app.shows_help = true }
   if ui.is_pressed(:char('q')) { ui.quit() }
+}
+
+fn file_keys(save_problem: saving.Problem?) -> Request? {
+  var request: Request? = none
+  if ui.is_pressed(:char('x')) { request = :export }
+  if save_problem is some(:conflict) and ui.is_pressed(:char('w')) { request = :overwrite }
+  request
 }
