@@ -4,6 +4,7 @@ import ./forecast { Forecast }
 import ./form { Form }
 import ./grid { Row }
 import ./inventory { Entry }
+import ./orbit_prompt { OrbitPrompt }
 import ./orbits { Orbit, forecast_for, is_clear_before }
 import ./outlook { Outlook }
 import ./plan { Plan }
@@ -35,6 +36,7 @@ pub type App {
   pub entry: Size = 0,
   pub notice: Text = "",  // shown until the next key
   pub form: Form? = none,
+  pub orbit_prompt: OrbitPrompt? = none,
   past: List<Version> = [],
   future: List<Version> = [],
 }
@@ -58,7 +60,7 @@ pub type App {
     }
   }
   // An edit, an undo or a redo leaves the same orbit up.
-  claim every pub method except [show_orbit, step_orbit, move_to_shortage, accept_form] {
+  claim every pub method except [show_orbit, step_orbit, move_to_shortage, accept_orbit_prompt] {
     @orbit == old @orbit
   }
   // Saving goes by the revision, so no change may go uncounted.
@@ -127,6 +129,19 @@ pub fn App.move_to_shortage(edit self) {
   :short(orbit, slot) = @outlook else return
   @show_orbit(orbit)
   @slot = slot
+}
+
+// Shows the orbit that was typed, and closes the prompt. If it's refused, it stays open and says
+// why.
+pub fn App.accept_orbit_prompt(edit self) {
+  claim self == App { ..old self, orbit: @orbit, shown: @shown, orbit_prompt: @orbit_prompt }
+  claim if @orbit_prompt is not none { @orbit == old @orbit }
+
+  var prompt = @orbit_prompt.take() else return
+  @show_orbit(prompt.orbit()) catch refusal {
+    prompt.problem = refusal.message
+    @orbit_prompt = prompt
+  }
 }
 
 pub fn App.current_row(self) -> Row { grid.row_at(@row) }
@@ -257,16 +272,9 @@ pub fn App.accept_form(edit self) {
   claim if @form is not none { @plan == old @plan }
   claim @plan == old @plan
     or (old @form is some(open) and open.subject.leaves_the_rest(old @plan.value, @plan.value))
-  claim @orbit == old @orbit or (old @form is some(open) and open.subject is :orbit_shown)
 
   var filled = @form.take() else return
-  {
-    if filled.subject is :orbit_shown {
-      @show_orbit(filled.fields[0].orbit())
-    } else {
-      @change_plan((edit plan) => filled.apply(edit plan))
-    }
-  } catch refusal {
+  @change_plan((edit plan) => filled.apply(edit plan)) catch refusal {
     filled.problem = refusal.message
     @form = filled
     return
@@ -278,7 +286,7 @@ pub fn App.accept_form(edit self) {
       @notice = "Press m to give it a mode."
     }
     :new_mode(item) => @select(:mode(item, @plan.equipment[item].modes.size - 1))
-    :satellite | :existing(_) | :orbit_shown => {}
+    :satellite | :existing(_) => {}
   }
 }
 

@@ -1,15 +1,11 @@
 // The forms in which a user enters numbers and names, and what each does to the plan.
-import unicode
-import ./equipment { Equipment, Mode, Name, NameTaken }
+import ./equipment { Equipment, Mode, NameTaken }
+import ./field { Field, Refusal }
 import ./inventory { Entry }
-import ./orbits { Orbit, last_orbit }
-import ./plan { Plan, Satellite, SlotCount, TooMuchEquipment, max_equipment, max_slots }
-import ./units { KilobytesPerSecond, Megabytes, SlotSeconds, WattHours, Watts, plain }
+import ./plan { Plan, Satellite, TooMuchEquipment, max_equipment, max_slots }
+import ./units { max_slot_seconds, plain }
 
-// `orbit_shown` is no part of the plan.
-pub type Subject = satellite | new_equipment | new_mode(item: Size) | existing(Entry) | orbit_shown
-
-pub data Field { label: Text, typed: Text }
+pub type Subject = satellite | new_equipment | new_mode(item: Size) | existing(Entry)
 
 // `is_radio` is a checkbox, which only a form for equipment has. `problem` says why the form was
 // last refused.
@@ -20,8 +16,6 @@ pub data Form {
   is_radio: Bool? = none,
   problem: Text = "",
 }
-
-pub data Refusal { message: Text }
 
 pub fn satellite_form(plan: Plan) -> Form {
   satellite = plan.satellite
@@ -37,14 +31,6 @@ pub fn satellite_form(plan: Plan) -> Form {
       Field { label: "Memory capacity (MB)", typed: plain(satellite.memory_megabytes) },
       Field { label: "Stored at start (MB)", typed: plain(satellite.start_megabytes) },
     ],
-  }
-}
-
-pub fn orbit_form() -> Form {
-  Form {
-    subject: :orbit_shown,
-    title: "Go to an orbit",
-    fields: [Field { label: "Orbit number", typed: "" }],
   }
 }
 
@@ -103,7 +89,6 @@ pub spec fn Subject.leaves_the_rest(self, before: Plan, after: Plan) -> Bool {
   row = match self {
     :satellite => return after.keeps_grid_of(before)
     :new_equipment => return keeps_orbit and before.equipment.is_prefix_of(after.equipment)
-    :orbit_shown => return after == before
     :new_mode(item) => item
     :existing(entry) => entry.owner()
   }
@@ -156,7 +141,6 @@ fn Form.change(self, edit plan: Plan) {
       mode = read_mode(@fields)
       plan.change_equipment(item, (edit owner) => owner.replace_mode(at, mode))
     }
-    :orbit_shown => {}
   }
 }
 
@@ -167,8 +151,8 @@ fn read_mode(fields: [Field]) -> Mode {
 
 fn apply_satellite(fields: [Field], edit plan: Plan) {
   [count, length, solar, battery, charge, memory, stored] = fields else panic("it has seven fields")
-  slot_count = count.slot_count()
-  slot_seconds = length.slot_seconds()
+  slot_count = count.whole_number(max_slots)
+  slot_seconds = length.whole_number(max_slot_seconds)
   solar_watts = solar.watts()
   battery_watt_hours = battery.watt_hours()
   start_watt_hours = charge.watt_hours()
@@ -186,43 +170,4 @@ fn apply_satellite(fields: [Field], edit plan: Plan) {
     memory_megabytes,
     start_megabytes,
   }
-}
-
-fn Field.needs(self, what: Str) -> Refusal { Refusal { message: "{@label} must be {what}." } }
-
-fn Field.text(self) -> Str { unicode.trim(@typed) }
-
-fn Field.name(self) -> Name {
-  Name.of(@text()) else fail @needs("a line of printable text")
-}
-
-fn Field.slot_count(self) -> SlotCount {
-  if @text().to_int() is some(number) and SlotCount.of(number) is some(count) { return count }
-  fail @needs("a whole number from 1 to {max_slots}")
-}
-
-fn Field.slot_seconds(self) -> SlotSeconds {
-  if @text().to_int() is some(number) and SlotSeconds.of(number) is some(seconds) { return seconds }
-  fail @needs("a whole number from 1 to 3600")
-}
-
-pub fn Field.orbit(self) -> Orbit {
-  if @text().to_int() is some(number) and Orbit.of(number) is some(orbit) { return orbit }
-  fail @needs("a whole number from 1 to {last_orbit}")
-}
-
-fn Field.watts(self) -> Watts {
-  units.read_watts(@text()) else fail @needs("from 0 to 10000, with up to 3 decimals")
-}
-
-fn Field.watt_hours(self) -> WattHours {
-  units.read_watt_hours(@text()) else fail @needs("from 0 to 1000000, with up to 3 decimals")
-}
-
-fn Field.megabytes(self) -> Megabytes {
-  units.read_megabytes(@text()) else fail @needs("from 0 to 100000000, with up to 6 decimals")
-}
-
-fn Field.data_rate(self) -> KilobytesPerSecond {
-  units.read_data_rate(@text()) else fail @needs("from 0 to 1000000, with up to 3 decimals")
 }

@@ -157,7 +157,7 @@ test "g refuses anything but an orbit's number" {
   var driver = Driver.new()
   typed = each("", "0", "-1", "2.5", "x", "1000000000000000", "9".repeat(30))
   expect driver.press("]g{typed}\r").contains("Orbit number must be a whole number from 1 to")
-  expect driver.app.form is not none and driver.app.orbit == 2
+  expect driver.app.orbit_prompt is not none and driver.app.orbit == 2
 }
 
 test "the satellite form has the start of orbit 1, whichever is shown" {

@@ -1,41 +1,71 @@
-// Shows the open form as a dialog.
+// Shows the open form, or the prompt for an orbit, as a dialog.
 import extra/term_ui as ui
 import extra/tui { Style }
 import ./app { App }
+import ./field { Field }
 import ./form { Form }
 
 const checkbox = "radio"
 
+type Answer = accepted | canceled
+
 pub fn show(edit app: App) {
+  show_form(edit app)
+  show_orbit_prompt(edit app)
+}
+
+fn show_form(edit app: App) {
   edit form = app.form else return
-  var is_accepted = false, is_canceled = false
-  ui.dialog("form", copy form.title, width: :fixed(60), () => {
-    is_accepted = show_fields(edit form)
-    arrow_keys(form)
-    is_canceled = ui.is_pressed(:escape)
-    if not form.problem.is_empty() { ui.text(form.problem, style: Style { color: :red }) }
+  match dialog(copy form.title, copy form.problem, () => show_fields(edit form)) {
+    some(:accepted) => app.accept_form()
+    some(:canceled) => app.form = none
+    none => {}
+  }
+}
+
+fn show_orbit_prompt(edit app: App) {
+  edit prompt = app.orbit_prompt else return
+  match dialog("Go to an orbit", copy prompt.problem, () => show_field(edit prompt.number)) {
+    some(:accepted) => app.accept_orbit_prompt()
+    some(:canceled) => app.orbit_prompt = none
+    none => {}
+  }
+}
+
+// `show_controls` returns true when Enter is pressed, as `show_field` and `show_fields` do.
+fn dialog(title: Str, problem: Str, show_controls: fn() -> Bool) -> Answer? {
+  var answer: Answer? = none
+  ui.dialog("form", title, width: :fixed(60), () => {
+    if show_controls() { answer = :accepted }
+    if ui.is_pressed(:escape) { answer = :canceled }
+    if not problem.is_empty() { ui.text(problem, style: Style { color: :red }) }
     ui.label("↑↓ field  Ctrl-U clear  Enter accept  Esc cancel", style: Style { dim: true })
   })
 
-  if is_accepted { app.accept_form() }
-  if is_canceled { app.form = none }
+  answer
 }
 
-// Returns true when Enter is pressed.
+fn show_field(edit field: Field) -> Bool {
+  var is_accepted = false
+  ui.row(() => {
+    ui.label(field.label, style: Style { bold: ui.has_focus(field.label) }, width: :fixed(24))
+    is_accepted = ui.text_input(field.label, edit field.typed)
+  })
+
+  is_accepted
+}
+
 fn show_fields(edit form: Form) -> Bool {
   var is_accepted = false
-  for at in 0..form.fields.size {
-    label = form.fields[at].label
-    ui.row(() => {
-      ui.label(label, style: Style { bold: ui.has_focus(label) }, width: :fixed(24))
-      if ui.text_input(label, edit form.fields[at].typed) { is_accepted = true }
-    })
+  for edit field in form.fields {
+    if show_field(edit field) { is_accepted = true }
   }
 
   if edit form.is_radio is some(is_radio) {
     ui.checkbox(checkbox, "A radio, which sends data (Space)", edit is_radio)
   }
 
+  arrow_keys(form)
   ui.is_pressed(:enter) or is_accepted
 }
 

@@ -3,7 +3,7 @@ import extra/term_ui as ui
 import extra/tui { Run, Style }
 import ./app { App }
 import ./chart
-import ./form
+import ./orbit_prompt { OrbitPrompt }
 import ./summary
 import ./units { clock_text }
 
@@ -18,6 +18,7 @@ pub fn show(edit app: App) {
   movement_keys(edit app)
   orbit_keys(edit app)
   editing_keys(edit app)
+  if ui.is_pressed(:char('z')) { app.is_zoomed_out = not app.is_zoomed_out }
   if ui.is_pressed(:char('e')) { app.screen = :inventory }
 }
 
@@ -56,12 +57,11 @@ fn movement_keys(edit app: App) {
   if ui.is_pressed(:page_down) { app.move_by(0, slots_per_page) }
   if ui.is_pressed(:home) { app.move_to(app.row, 0) }
   if ui.is_pressed(:end) { app.move_to(app.row, app.plan.slots.size - 1) }
-  if ui.is_pressed(:char('z')) { app.is_zoomed_out = not app.is_zoomed_out }
-  if ui.is_pressed(:char('f')) { app.move_to_shortage() }
 }
 
 fn orbit_keys(edit app: App) {
   if ui.is_pressed(:char('[')) { app.step_orbit(-1) }
   if ui.is_pressed(:char(']')) { app.step_orbit(1) }
-  if ui.is_pressed(:char('g')) { app.form = form.orbit_form() }
+  if ui.is_pressed(:char('g')) { app.orbit_prompt = OrbitPrompt {} }
+  if ui.is_pressed(:char('f')) { app.move_to_shortage() }
 }

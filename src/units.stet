@@ -12,8 +12,9 @@ pub type Watts = Power where 0 <= it <= 10_000
 pub type WattHours = Energy where 0 <= it <= 1_000_000
 pub type KilobytesPerSecond = DataRate where 0 <= it <= 1_000_000
 pub type Megabytes = DataSize where 0 <= it <= 100_000_000
-pub type SlotSeconds = Int where 1 <= it <= 3600
+pub type SlotSeconds = Int where 1 <= it <= max_slot_seconds
 
+pub const max_slot_seconds = 3600
 pub const millijoules_per_milliwatt_hour = 3600
 
 pub fn read_watts(text: Str) -> Watts? { Watts.of(try Power.read(text)) }
