@@ -1,16 +1,14 @@
-// The program's state, and what each command does to it. This module knows nothing of the screen.
-import ./budget { Level }
-import ./forecast { Forecast }
+// The program's state, and what each command does to it. The state says which screen and which
+// dialog are up, but drawing them and reading the keys are left to the view.
 import ./form { Form }
 import ./grid { Row }
 import ./inventory { Entry }
 import ./orbit_prompt { OrbitPrompt }
-import ./orbits { Orbit, forecast_for, is_clear_before }
-import ./outlook { Outlook }
+import ./orbits { Orbit }
 import ./plan { Plan }
 import ./resource { level_text }
+import ./results { Results }
 import ./settled
-import ./shortage { Shortage, shortages_in }
 import ./verdict { judge }
 
 // A plan that undo or redo can bring back, with the place where it was changed.
@@ -21,13 +19,9 @@ pub type Screen = grid | inventory
 // `row` and `slot` are the cursor's place in the grid, and `entry` is its place in the inventory.
 pub type App {
   pub readonly plan: Frozen<Plan>,
-  pub readonly forecast: Frozen<Forecast>,  // for orbit 1, which the verdict is about
-  pub readonly outlook: Outlook,
-  pub readonly shortages: List<Shortage>,  // in the slot that the outlook names
-  pub readonly settled_start: Level?,
-  pub readonly orbit: Orbit = 1,
-  pub readonly shown: Frozen<Forecast>,  // for `orbit`
-  pub readonly revision: Int = 0,        // counts the changes to the plan
+  pub readonly orbit: Orbit = 1,  // the one that's up
+  pub readonly results: Results,
+  pub readonly revision: Int = 0,  // counts the changes to the plan
   pub readonly row: Size = 0,
   pub readonly slot: Size = 0,
   pub screen: Screen = :grid,
@@ -41,16 +35,8 @@ pub type App {
   future: List<Version> = [],
 }
   // What's shown is never out of date.
-  claim @forecast.value == Forecast.of(@plan.value)
-  claim @outlook == Outlook.of(@forecast.value)
-  claim @shown.value == forecast_for(@forecast.value, @orbit)
+  claim @results.are_for(@plan.value, @orbit)
   claim @row < grid.row_count(@plan.value) and @slot < @plan.slots.size
-  claim if @outlook is :short(orbit, slot) {
-    slot < @plan.slots.size and is_clear_before(@forecast.value, orbit, slot)
-  }
-  claim @shortages == first_shortages(@plan.value, @forecast.value, @outlook)
-  claim if @outlook is :settles(_, level) { level.fits_in(@forecast.capacity) }
-  claim @settled_start == settled.start_for(@forecast.value, @outlook)
   // Any command that changes the plan is one step of undo, and no other touches the history.
   claim every pub method except [undo, redo] {
     if @plan == old @plan {
@@ -70,30 +56,12 @@ pub type App {
 
 spec fn plans(versions: [Version]) -> [Frozen<Plan>] { versions.map(version => version.plan) }
 
-fn first_shortages(plan: Plan, forecast: Forecast, outlook: Outlook) -> List<Shortage> {
-  proved require if outlook is :short(orbit, slot) { is_clear_before(forecast, orbit, slot) }
-
-  :short(orbit, slot) = outlook else return []
-  shortages_in(plan, forecast, orbit, slot)
-}
-
 pub fn App.new(take plan: Plan) -> App {
   claim result.plan.value == old plan and result.past.is_empty() and result.future.is_empty()
   claim result.orbit == 1
 
-  forecast = Forecast.of(plan)
-  outlook = Outlook.of(forecast)
-  shortages = first_shortages(plan, forecast, outlook)
-  settled_start = settled.start_for(forecast, outlook)
-  shown = forecast_for(forecast, 1)
-  App {
-    plan: Frozen.of(plan),
-    forecast: Frozen.of(forecast),
-    outlook,
-    shortages,
-    settled_start,
-    shown: Frozen.of(shown),
-  }
+  results = Results.of(plan, 1)
+  App { plan: Frozen.of(plan), results }
 }
 
 // The cursor stops at the edges of the grid.
@@ -105,28 +73,28 @@ pub fn App.move_to(edit self, row: Int, slot: Int) {
 pub fn App.move_by(edit self, rows: Int, slots: Int) { @move_to(@row + rows, @slot + slots) }
 
 pub fn App.show_orbit(edit self, orbit: Orbit) {
-  claim self == App { ..old self, orbit, shown: @shown }
+  claim self == App { ..old self, orbit, results: @results }
 
   @orbit = orbit
-  @shown = Frozen.of(forecast_for(@forecast.value, orbit))
+  @results.show_orbit(orbit)
 }
 
 // This stops at the first orbit and at the last.
 pub fn App.step_orbit(edit self, step: Int) {
-  claim self == App { ..old self, orbit: @orbit, shown: @shown }
+  claim self == App { ..old self, orbit: @orbit, results: @results }
 
   if Orbit.of(@orbit + step) is some(orbit) { @show_orbit(orbit) }
 }
 
 pub fn App.move_to_shortage(edit self) {
   claim self
-    == if old @outlook is :short(orbit, slot) {
-      App { ..old self, orbit, slot, shown: @shown }
+    == if old @results.outlook is :short(orbit, slot) {
+      App { ..old self, orbit, slot, results: @results }
     } else {
       old self
     }
 
-  :short(orbit, slot) = @outlook else return
+  :short(orbit, slot) = @results.outlook else return
   @show_orbit(orbit)
   @slot = slot
 }
@@ -134,7 +102,7 @@ pub fn App.move_to_shortage(edit self) {
 // Shows the orbit that was typed, and closes the prompt. If it's refused, it stays open and says
 // why.
 pub fn App.accept_orbit_prompt(edit self) {
-  claim self == App { ..old self, orbit: @orbit, shown: @shown, orbit_prompt: @orbit_prompt }
+  claim self == App { ..old self, orbit: @orbit, results: @results, orbit_prompt: @orbit_prompt }
   claim if @orbit_prompt is not none { @orbit == old @orbit }
 
   var prompt = @orbit_prompt.take() else return
@@ -153,11 +121,7 @@ fn App.switch_to(edit self, take version: Version) {
 
   @row = min(version.row, grid.row_count(version.plan.value) - 1)
   @slot = min(version.slot, version.plan.slots.size - 1)
-  @forecast = Frozen.of(Forecast.of(version.plan.value))
-  @outlook = Outlook.of(@forecast.value)
-  @shortages = first_shortages(version.plan.value, @forecast.value, @outlook)
-  @settled_start = settled.start_for(@forecast.value, @outlook)
-  @shown = Frozen.of(forecast_for(@forecast.value, @orbit))
+  @results = Results.of(version.plan.value, @orbit)
   @plan = version.plan
   @revision += 1
 }
@@ -249,8 +213,8 @@ pub fn App.next_choice(edit self) {
 }
 
 pub fn App.use_settled_start(edit self) {
-  claim if old @settled_start is some(start) {
-    @forecast.start == start and judge(@forecast.value) is :repeatable
+  claim if old @results.settled_start is some(start) {
+    @results.first.start == start and judge(@results.first.value) is :repeatable
   } else {
     self == App { ..old self, notice: @notice }
   }
@@ -258,7 +222,7 @@ pub fn App.use_settled_start(edit self) {
   claim settled.only_start_differs(old @plan.value, @plan.value)
   claim @row == old @row and @slot == old @slot
 
-  start = @settled_start else {
+  start = @results.settled_start else {
     @notice = "There's no settled start to use."
     return
   }

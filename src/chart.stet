@@ -179,13 +179,13 @@ fn draw_gauge(
   top: Int,
   bar_height: Size,
 ) {
-  capacity = resource.held(app.shown.capacity)
+  capacity = resource.held(app.results.shown.capacity)
   frame.put(0, top, gauge_title(resource), Style { color: gauge_color(resource), bold: true })
   size = resource.amount_text(capacity, figure_room(frame.columns, title_width - 1 - "of ".size))
   frame.put(0, top + 1, tui.truncate("of {size}", title_width - 1), muted)
 
   for slot in columns.slots.first..columns.slots.end {
-    outcome = app.shown.outcomes[slot]
+    outcome = app.results.shown.outcomes[slot]
     amount = resource.held(outcome.after)
     is_short = resource.shortfall(outcome) > 0
     style = Style { color: if is_short { :red } else { gauge_color(resource) } }

@@ -50,7 +50,7 @@ test "each slot's column has its own modes and marks, however it's scrolled" (sa
 
 test "each slot's gauges show the model's levels" (sample: Sample) {
   app = App.new(sample.plan())
-  capacity = app.forecast.capacity
+  capacity = app.results.first.capacity
   for at, outcome in model.fly(sample) {
     column = column_of(app, at, 4)
     cells = column.last_items(6)

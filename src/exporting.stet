@@ -17,5 +17,7 @@ pub fn export_timeline(path: Path, edit app: App) {
   }
 
   app.notice = "Exported the timeline to {path.display()}."
-  if judge(app.forecast.value) is not :repeatable { app.notice.add(" This plan isn't repeatable.") }
+  if judge(app.results.first.value) is not :repeatable {
+    app.notice.add(" This plan isn't repeatable.")
+  }
 }

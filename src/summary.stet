@@ -22,13 +22,13 @@ fn of_energy(amount: Int) -> Figure { Figure { resource: :power, amount } }
 fn of_data(amount: Int) -> Figure { Figure { resource: :memory, amount } }
 
 pub fn show_figures(app: App) {
-  forecast = app.shown.value
-  start = forecast.start
-  outcome = forecast.outcomes[app.slot]
+  shown = app.results.shown.value
+  start = shown.start
+  outcome = shown.outcomes[app.slot]
   rows: List<(Text, List<Figure?>)> = [
     ("Orbit start", [of_energy(start.charge), none, none, of_data(start.stored), none, none]),
     ("Slot {app.slot + 1}", figures(outcome.after, [outcome])),
-    ("Whole orbit", figures(forecast.end(), forecast.outcomes)),
+    ("Whole orbit", figures(shown.end(), shown.outcomes)),
   ]
 
   line("", Style { dim: true }, (column, _) => headings[column])
@@ -65,33 +65,33 @@ fn line(title: Str, style: Style, cell: fn(Size, Size?) -> Text) {
 }
 
 pub fn show_verdict(app: App) {
-  forecast = app.forecast.value
-  match judge(forecast) {
+  first = app.results.first.value
+  match judge(first) {
     :repeatable => {
       ui.text("Repeatable.", style: good)
       ui.text("There's no shortage, and the orbit ends with no less charge or free memory.")
     }
     :ends_worse => {
-      ui.text("Not repeatable: the orbit ends with {losses(forecast)}.", style: bad)
+      ui.text("Not repeatable: the orbit ends with {losses(first)}.", style: bad)
       show_outlook(app)
     }
-    :short(_) => for shortage in app.shortages { show_shortage(app, shortage) }
+    :short(_) => for shortage in app.results.shortages { show_shortage(app, shortage) }
   }
 }
 
 fn show_outlook(app: App) {
-  match app.outlook {
-    :short(_, _) => for shortage in app.shortages { show_shortage(app, shortage) }
+  match app.results.outlook {
+    :short(_, _) => for shortage in app.results.shortages { show_shortage(app, shortage) }
     :settles(orbit, start) => {
       ui.text("It never runs short. From orbit {orbit} on, each starts with {level_text(start)}.")
-      if app.settled_start is not none { ui.text("Press s to start the plan there.") }
+      if app.results.settled_start is not none { ui.text("Press s to start the plan there.") }
     }
   }
 }
 
-fn losses(forecast: Forecast) -> Text {
-  drained = forecast.start.charge - forecast.end().charge
-  filled = forecast.end().stored - forecast.start.stored
+fn losses(first: Forecast) -> Text {
+  drained = first.start.charge - first.end().charge
+  filled = first.end().stored - first.start.stored
   var parts = List<Text>()
   if drained > 0 { parts.push("{energy_text(drained)} less charge") }
   if filled > 0 { parts.push("{data_text(filled)} less free memory") }

@@ -337,7 +337,7 @@ test "from 80 columns up, each figure is whole, and as exact as its room allows"
   columns = each(80, 81, 83, 90, 100, 160)
   var driver = Driver.new(plan, (columns, 24))
   lines = driver.press("").lines().map(one => one.pad_end(columns + 1))
-  forecast = driver.app.forecast.value
+  forecast = driver.app.results.first.value
   expect lines.filter(one => one.starts_with("of ")).map(one => "{one.first_bytes(13).trim()}") == [
     "of {expected_figure(:power, forecast.capacity.charge, 9)}",
     "of {expected_figure(:memory, forecast.capacity.stored, 9)}",
