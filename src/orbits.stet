@@ -1,4 +1,5 @@
-// Follows a plan into any later orbit, without flying those in between.
+// Follows a plan into any later orbit, without flying those in between. Throughout, `first` is the
+// forecast for orbit 1.
 part proofs/orbits
 
 import ./budget { Level }

@@ -1,4 +1,5 @@
-// Explains a shortage: how large it is, and what contributed to it.
+// Explains a shortage: how large it is, and what contributed to it. Throughout, `first` is the
+// forecast for orbit 1.
 part proofs/shortage
 
 import ./equipment { Equipment }
@@ -23,31 +24,26 @@ pub data Shortage {
 }
 
 // This slot began with a full battery, or an empty memory.
-spec fn starts_fresh(forecast: Forecast, resource: Resource, slot: Int) -> Bool {
-  level = forecast.outcomes.get(slot - 1)?.after else forecast.start
+spec fn starts_fresh(first: Forecast, resource: Resource, slot: Int) -> Bool {
+  level = first.outcomes.get(slot - 1)?.after else first.start
   match resource {
-    :power => level.charge == forecast.capacity.charge
+    :power => level.charge == first.capacity.charge
     :memory => level.stored == 0
   }
 }
 
-spec fn is_last_fresh_start(forecast: Forecast, resource: Resource, since: Int, slot: Int) -> Bool {
+spec fn is_last_fresh_start(first: Forecast, resource: Resource, since: Int, slot: Int) -> Bool {
   0 <= since <= slot
-    and (since == 0 or starts_fresh(forecast, resource, since))
-    and every later in since + 1..slot + 1 { not starts_fresh(forecast, resource, later) }
+    and (since == 0 or starts_fresh(first, resource, since))
+    and every later in since + 1..slot + 1 { not starts_fresh(first, resource, later) }
 }
 
 // After orbit 1, no slot up to this one began with a full battery, or an empty memory.
-spec fn is_never_fresh_again(
-  forecast: Forecast,
-  resource: Resource,
-  orbit: Int,
-  slot: Int,
-) -> Bool {
+spec fn is_never_fresh_again(first: Forecast, resource: Resource, orbit: Int, slot: Int) -> Bool {
   every later in 2..orbit + 1 {
-    every at in 0..forecast.flows.size {
+    every at in 0..first.flows.size {
       if later < orbit or at <= slot {
-        spare_at(forecast, resource, later, at) < resource.held(forecast.capacity)
+        spare_at(first, resource, later, at) < resource.held(first.capacity)
       }
     }
   }
@@ -63,27 +59,27 @@ spec fn demand(plan: Plan, resource: Resource, item: Equipment, slot: Int) -> In
   }
 }
 
-// The same, over the slots `first..end`.
-spec fn demand_over(plan: Plan, resource: Resource, item: Equipment, first: Int, end: Int) -> Int {
-  claim 0 <= result <= 3_600_000_000_000 * max(end - first, 0)
+// The same, over the slots `since..end`.
+spec fn demand_over(plan: Plan, resource: Resource, item: Equipment, since: Int, end: Int) -> Int {
+  claim 0 <= result <= 3_600_000_000_000 * max(end - since, 0)
 
-  range_list(first, end).sum(slot => demand(plan, resource, item, slot))
+  range_list(since, end).sum(slot => demand(plan, resource, item, slot))
 }
 
-// The same, from the slot `first` of orbit 1 up to the slot `end` of this orbit.
+// The same, from the slot `since` of orbit 1 up to the slot `end` of this orbit.
 spec fn demand_until(
   plan: Plan,
   resource: Resource,
   item: Equipment,
-  first: Size,
+  since: Size,
   orbit: Int,
   end: Int,
 ) -> Int {
   decreases max(orbit, 0)
   claim if end <= plan.slots.size { 0 <= result <= 36_000_000_000_000_000 * max(orbit, 1) }
 
-  if orbit <= 1 { return demand_over(plan, resource, item, first, end) }
-  demand_until(plan, resource, item, first, orbit - 1, plan.slots.size)
+  if orbit <= 1 { return demand_over(plan, resource, item, since, end) }
+  demand_until(plan, resource, item, since, orbit - 1, plan.slots.size)
     + demand_over(plan, resource, item, 0, end)
 }
 
@@ -91,24 +87,21 @@ spec fn demand_until(
 // with is only blamed if the memory hasn't been empty since.
 spec fn suspects(
   plan: Plan,
-  forecast: Forecast,
+  first: Forecast,
   resource: Resource,
-  first: Int,
+  since: Int,
   orbit: Orbit,
   last: Int,
 ) -> [Contributor] {
-  if not (0 <= first < plan.slots.size and 0 <= last < plan.slots.size) { return [] }
+  if not (0 <= since < plan.slots.size and 0 <= last < plan.slots.size) { return [] }
   rows = plan.equipment.map(item => Contributor {
     name: item.name,
-    amount: demand_until(plan, resource, item.value, first, orbit, last + 1),
+    amount: demand_until(plan, resource, item.value, since, orbit, last + 1),
   })
 
   if resource is :power { return rows }
   rows + [
-    Contributor {
-      name: "data at start",
-      amount: if first == 0 { forecast.start.stored } else { 0 },
-    },
+    Contributor { name: "data at start", amount: if since == 0 { first.start.stored } else { 0 } },
   ]
 }
 
@@ -120,12 +113,12 @@ spec fn is_ranking(ranked: [Contributor], all: [Contributor]) -> Bool {
     and keeps_ties(ranked, users, (a, b) => a.amount > b.amount)
 }
 
-// Returns what falls short in this slot, which may be both power and memory. `forecast` is for
-// orbit 1. Past that orbit, only the first shortage can be explained.
-pub fn shortages_in(plan: Plan, forecast: Forecast, orbit: Orbit, slot: Size) -> List<Shortage> {
-  require slot < plan.slots.size == forecast.outcomes.size
-  proved require orbit == 1 or is_clear_before(forecast, orbit, slot)
-  claim result.is_empty() == not orbits.is_short_at(forecast, orbit, slot)
+// Returns what falls short in this slot, which may be both power and memory. Past orbit 1, only the
+// first shortage can be explained.
+pub fn shortages_in(plan: Plan, first: Forecast, orbit: Orbit, slot: Size) -> List<Shortage> {
+  require slot < plan.slots.size == first.outcomes.size
+  proved require orbit == 1 or is_clear_before(first, orbit, slot)
+  claim result.is_empty() == not orbits.is_short_at(first, orbit, slot)
   claim every shortage in result {
     every i in 1..shortage.contributors.size {
       shortage.contributors[i - 1].amount >= shortage.contributors[i].amount
@@ -134,33 +127,33 @@ pub fn shortages_in(plan: Plan, forecast: Forecast, orbit: Orbit, slot: Size) ->
 
   // Each resource that falls short is reported once, with the amount that's missing or lost.
   claim result.count(shortage => shortage.resource is :power)
-    == if shortfall_at(forecast, :power, orbit, slot) > 0 { 1 } else { 0 }
+    == if shortfall_at(first, :power, orbit, slot) > 0 { 1 } else { 0 }
   claim result.count(shortage => shortage.resource is :memory)
-    == if shortfall_at(forecast, :memory, orbit, slot) > 0 { 1 } else { 0 }
+    == if shortfall_at(first, :memory, orbit, slot) > 0 { 1 } else { 0 }
   claim every shortage in result {
     shortage.orbit == orbit
       and shortage.slot == slot
-      and shortage.amount == shortfall_at(forecast, shortage.resource, orbit, slot)
+      and shortage.amount == shortfall_at(first, shortage.resource, orbit, slot)
   }
 
   // Its contributors are all that took some since the battery was last full or the memory last
   // empty.
   claim every shortage in result {
     is_last_fresh_start(
-      forecast,
+      first,
       shortage.resource,
       shortage.since,
       if orbit == 1 { slot } else { plan.slots.size - 1 },
     )
-      and is_never_fresh_again(forecast, shortage.resource, orbit, slot)
+      and is_never_fresh_again(first, shortage.resource, orbit, slot)
       and is_ranking(
         shortage.contributors,
-        suspects(plan, forecast, shortage.resource, shortage.since, orbit, slot),
+        suspects(plan, first, shortage.resource, shortage.since, orbit, slot),
       )
   }
 
-  flown = forecast_for(forecast, orbit)
-  proof orbits.shortfalls_match(forecast, orbit, flown)
+  flown = forecast_for(first, orbit)
+  proof orbits.shortfalls_match(first, orbit, flown)
   var found = List<Shortage>()
   for resource in Resource.all {
     amount = resource.shortfall(flown.outcomes[slot])
@@ -168,10 +161,9 @@ pub fn shortages_in(plan: Plan, forecast: Forecast, orbit: Orbit, slot: Size) ->
 
     // A fresh start after orbit 1 would lead to the same levels as in the orbit before it, and
     // those weren't short.
-    proof never_fresh_again(forecast, resource, orbit, slot)
-    since =
-      last_fresh_start(forecast, resource, if orbit == 1 { slot } else { plan.slots.size - 1 })
-    contributors = largest_first(contributions(plan, forecast, resource, since, orbit, slot))
+    proof never_fresh_again(first, resource, orbit, slot)
+    since = last_fresh_start(first, resource, if orbit == 1 { slot } else { plan.slots.size - 1 })
+    contributors = largest_first(contributions(plan, first, resource, since, orbit, slot))
     found.push(Shortage { resource, orbit, slot, amount, since, contributors })
   }
 
@@ -180,13 +172,12 @@ pub fn shortages_in(plan: Plan, forecast: Forecast, orbit: Orbit, slot: Size) ->
 
 // Returns the latest slot up to this one that began with a full battery, or an empty memory, or
 // else the first slot. Using less before then would have made no difference.
-fn last_fresh_start(forecast: Forecast, resource: Resource, slot: Size) -> Size {
-  require slot < forecast.outcomes.size
-  claim is_last_fresh_start(forecast, resource, result, slot)
+fn last_fresh_start(first: Forecast, resource: Resource, slot: Size) -> Size {
+  require slot < first.outcomes.size
+  claim is_last_fresh_start(first, resource, result, slot)
 
   var since = slot
-  while since > 0
-      and not resource.is_all_available(forecast.level_before(since), forecast.capacity) {
+  while since > 0 and not resource.is_all_available(first.level_before(since), first.capacity) {
     since -= 1
   }
 
@@ -195,24 +186,24 @@ fn last_fresh_start(forecast: Forecast, resource: Resource, slot: Size) -> Size 
 
 fn contributions(
   plan: Plan,
-  forecast: Forecast,
+  first: Forecast,
   resource: Resource,
-  first: Size,
+  since: Size,
   orbit: Orbit,
   last: Size,
 ) -> List<Contributor> {
-  proved require first < plan.slots.size, last < plan.slots.size == forecast.outcomes.size
-  proved require first == 0 or starts_fresh(forecast, resource, first)
-  claim result == suspects(plan, forecast, resource, first, orbit, last)
+  proved require since < plan.slots.size, last < plan.slots.size == first.outcomes.size
+  proved require since == 0 or starts_fresh(first, resource, since)
+  claim result == suspects(plan, first, resource, since, orbit, last)
 
   var all = List<Contributor>()
   for item in plan.equipment {
-    amount = taken_until(plan, resource, item.value, first, orbit, last + 1)
+    amount = taken_until(plan, resource, item.value, since, orbit, last + 1)
     all.push(Contributor { name: item.name, amount })
   }
 
   if resource is :memory {
-    all.push(Contributor { name: "data at start", amount: forecast.level_before(first).stored })
+    all.push(Contributor { name: "data at start", amount: first.level_before(since).stored })
   }
 
   all
@@ -222,25 +213,25 @@ fn taken_until(
   plan: Plan,
   resource: Resource,
   item: Equipment,
-  first: Size,
+  since: Size,
   orbit: Orbit,
   end: Size,
 ) -> i128 {
-  claim result == demand_until(plan, resource, item, first, orbit, end)
+  claim result == demand_until(plan, resource, item, since, orbit, end)
 
-  if orbit == 1 { return taken_over(plan, resource, item, first, end) }
-  proof whole_orbits_add_up(plan, resource, item, first, orbit - 1)
-  taken_over(plan, resource, item, first, plan.slots.size)
+  if orbit == 1 { return taken_over(plan, resource, item, since, end) }
+  proof whole_orbits_add_up(plan, resource, item, since, orbit - 1)
+  taken_over(plan, resource, item, since, plan.slots.size)
     + i128(orbit - 2) * taken_over(plan, resource, item, 0, plan.slots.size)
     + taken_over(plan, resource, item, 0, end)
 }
 
-fn taken_over(plan: Plan, resource: Resource, item: Equipment, first: Size, end: Size) -> Int {
-  claim result == demand_over(plan, resource, item, first, end)
+fn taken_over(plan: Plan, resource: Resource, item: Equipment, since: Size, end: Size) -> Int {
+  claim result == demand_over(plan, resource, item, since, end)
 
   var amount = 0
-  for slot in first..end {
-    invariant amount == demand_over(plan, resource, item, first, slot)
+  for slot in since..end {
+    invariant amount == demand_over(plan, resource, item, since, slot)
 
     amount += taken_by(resource, item, slot, plan.slot_seconds)
   }

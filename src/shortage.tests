@@ -7,9 +7,9 @@ import ./verdict { judge }
 const watt_slot = 360_000  // a watt for one of the example's slots, in millijoules
 
 fn first_shortages(plan: Plan) -> List<Shortage> {
-  forecast = Forecast.of(plan)
-  :short(slot) = judge(forecast) else return []
-  shortages_in(plan, forecast, 1, slot)
+  first = Forecast.of(plan)
+  :short(slot) = judge(first) else return []
+  shortages_in(plan, first, 1, slot)
 }
 
 fn ranking(shortage: Shortage) -> Text {
@@ -104,18 +104,18 @@ test "power and memory can fall short in the same slot" {
 
 test "the contributors add up to what there was, plus the shortage" (sample: Sample) {
   plan = sample.plan()
-  forecast = Forecast.of(plan)
-  expect first_shortages(plan).is_empty() == (judge(forecast) is not :short(_))
+  first = Forecast.of(plan)
+  expect first_shortages(plan).is_empty() == (judge(first) is not :short(_))
   for shortage in first_shortages(plan) {
     var available = match shortage.resource {
-      :power => Int(forecast.level_before(shortage.since).charge)
-      :memory => forecast.capacity.stored
+      :power => Int(first.level_before(shortage.since).charge)
+      :memory => first.capacity.stored
     }
 
     for slot in shortage.since..=shortage.slot {
       available += match shortage.resource {
-        :power => forecast.flows[slot].harvested
-        :memory => forecast.outcomes[slot].sent
+        :power => first.flows[slot].harvested
+        :memory => first.outcomes[slot].sent
       }
     }
 
@@ -125,16 +125,16 @@ test "the contributors add up to what there was, plus the shortage" (sample: Sam
 
 test "each slot's shortages match the model's" (sample: Sample) {
   plan = sample.plan()
-  forecast = Forecast.of(plan)
+  first = Forecast.of(plan)
   for slot, expected in model.shortages(sample) {
-    expect shortages_in(plan, forecast, 1, slot) == expected
+    expect shortages_in(plan, first, 1, slot) == expected
   }
 }
 
 test "the first shortage matches the model's, in whichever orbit" (drawn: Sample) {
   sample = each(drawn, drawn.lasting())
   expected = model.first_shortages(sample, 15)
-  first = expected.first() else return
+  earliest = expected.first() else return
   plan = sample.plan()
-  expect shortages_in(plan, Forecast.of(plan), first.orbit, first.slot) == expected
+  expect shortages_in(plan, Forecast.of(plan), earliest.orbit, earliest.slot) == expected
 }
