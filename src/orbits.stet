@@ -11,6 +11,13 @@ pub const last_orbit = 999_999_999_999_999
 pub type Orbit = Int where 1 <= it <= last_orbit
 
 // The charge or the free memory after so many slots of an orbit that began with `start`.
+//
+// There are three accounts of flying slots, since each proof needs something else of a shortage:
+// - Here the level stops at nothing and the orbit carries on, as on the screen.
+// - In `charge_after` and `stored_after`, in proofs/verdict, it doesn't stop. That's how a plan is
+//   shown never to run short.
+// - In `spare_after`, in proofs/shortage, it stops in every slot but the last. That's how a
+//   shortage's size is compared with what it might have been.
 pub spec fn spare_from(first: Forecast, resource: Resource, start: Int, slots: Int) -> Int {
   decreases max(slots, 0)
   claim if 0 <= start <= resource.held(first.capacity) {

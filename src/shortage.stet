@@ -119,11 +119,6 @@ pub fn shortages_in(plan: Plan, first: Forecast, orbit: Orbit, slot: Size) -> Li
   require slot < plan.slots.size == first.outcomes.size
   proved require orbit == 1 or is_clear_before(first, orbit, slot)
   claim result.is_empty() == not orbits.is_short_at(first, orbit, slot)
-  claim every shortage in result {
-    every i in 1..shortage.contributors.size {
-      shortage.contributors[i - 1].amount >= shortage.contributors[i].amount
-    }
-  }
 
   // Each resource that falls short is reported once, with the amount that's missing or lost.
   claim result.count(shortage => shortage.resource is :power)
@@ -137,7 +132,7 @@ pub fn shortages_in(plan: Plan, first: Forecast, orbit: Orbit, slot: Size) -> Li
   }
 
   // Its contributors are all that took some since the battery was last full or the memory last
-  // empty.
+  // empty, largest first.
   claim every shortage in result {
     is_last_fresh_start(
       first,

@@ -65,7 +65,8 @@ proof fn ranking_keeps_the_total(ranked: [Contributor], all: [Contributor]) {
 }
 
 // The charge or the free memory after the slots `since..end`, if there had been `spare` before
-// them. It's below zero if the last of them falls short.
+// them. It's below zero by as much as the last of them falls short. `orbits.spare_from` would hide
+// that amount, and can only begin at the start of an orbit.
 spec fn spare_after(first: Forecast, resource: Resource, spare: Int, since: Int, end: Int) -> Int {
   decreases max(end, 0)
 
