@@ -1,8 +1,8 @@
 #!/usr/bin/env python3
 """Interrupts the program while it's leaving, and so saving or copying a large plan."""
 import os, signal, time
-from large_plan import large_plan, read, start_afresh, write
-from screen import Screen
+from helpers.plans import idle_plan, read, start_afresh, write
+from helpers.screen import Screen
 
 
 def press_ctrl_c(screen):
@@ -24,15 +24,15 @@ def open_large_plan():
 
 def edit_replaced_plan():
     screen = open_large_plan()
-    write("plan.json", large_plan(first_modes=[1]))
+    write("plan.json", idle_plan(first_modes=[1]))
     screen.press(b"0000", b"Press w to overwrite it.")
     return screen
 
 
 def assert_copied():
     assert sorted(os.listdir()) == ["plan.json", "unsaved-plan-1.json"], os.listdir()
-    assert read("unsaved-plan-1.json") == large_plan(dark_slots=4)
-    assert read("plan.json") == large_plan(first_modes=[1])
+    assert read("unsaved-plan-1.json") == idle_plan(dark_slots=4)
+    assert read("plan.json") == idle_plan(first_modes=[1])
 
 
 for key, interrupt in [(b"\x03", press_ctrl_c), (b"q", terminate), (b"q", Screen.close)]:
@@ -50,4 +50,4 @@ for interrupt in (press_ctrl_c, terminate, Screen.close):
         time.sleep(delay)
         interrupt(screen)
         assert os.listdir() == ["plan.json"], os.listdir()
-        assert read("plan.json") == large_plan(dark_slots=1)
+        assert read("plan.json") == idle_plan(dark_slots=1)

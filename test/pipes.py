@@ -1,7 +1,7 @@
 #!/usr/bin/env python3
 """Exports and saves to a pipe or a terminal. Reading one to see what it holds would never end."""
 import os
-from screen import Screen
+from helpers.screen import Screen
 
 os.mkfifo("pipe")
 for timeline in ("/dev/stdout", "pipe"):

@@ -1,12 +1,12 @@
 #!/usr/bin/env python3
 """Leaves after the saved plan's file has been replaced or deleted."""
-import json, os, time
-from screen import Screen
+import os, time
+from helpers.plans import read
+from helpers.screen import Screen
 
 
 def first_camera_mode(name):
-    with open(name) as file:
-        return json.load(file)["equipment"][1]["schedule"][0]
+    return read(name)["equipment"][1]["schedule"][0]
 
 
 def edit_and_save(name):

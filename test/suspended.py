@@ -1,10 +1,10 @@
 #!/usr/bin/env python3
 """Edits a large plan while another run is suspended in the middle of saving it."""
 import contextlib, glob, os, signal, time
-from large_plan import large_plan, read, start_afresh
-from screen import Screen
+from helpers.plans import idle_plan, read, start_afresh
+from helpers.screen import Screen
 
-EDITED = large_plan(first_modes=[2, 2, 2, 2])
+EDITED = idle_plan(first_modes=[2, 2, 2, 2])
 
 
 def is_saving():
@@ -56,7 +56,7 @@ with two_runs() as (first, second):
 with two_runs() as (first, second):
     os.kill(first.child, signal.SIGCONT)
     second.press(b"", b"overwrite")  # The new warning is drawn over the old, a word at a time.
-    assert read("plan.json") == large_plan(first_modes=[1])
+    assert read("plan.json") == idle_plan(first_modes=[1])
     second.close()
 
 with two_runs() as (first, second):

@@ -1,4 +1,4 @@
-"""Runs the built program on a terminal of its own, for the scripts in this folder."""
+"""Runs the built program on a terminal of its own."""
 import contextlib, fcntl, os, pty, select, signal, struct, termios
 
 
@@ -16,6 +16,7 @@ class Screen:
         return os.read(self.terminal, 65536)
 
     def press(self, keys, expected):
+        """Only what changes is drawn again, so the expected text has to be all new."""
         os.write(self.terminal, keys)
         shown = b""
         while expected not in shown:
