@@ -2,6 +2,38 @@
 import server/scenarios { read_file, run_command, wait, write_file }
 import ./scene { file_names, press, quit, screen, start, with_machine }
 
+test "README.md's first plan runs as shown" with scenarios {
+  with_machine(() => {
+    program = start()
+    press(program, "", "Repeatable.")
+    press(program, "jjjl22", "memory first runs short in slot 4 (0:18:00), by 892 kB.")
+    expect screen(program).contains("Camera 4.32 MB (88%), data at start 500 kB (10%),")
+    press(program, "00", "Repeatable.")
+    press(program, "x", "Exported the timeline to timeline.csv.")
+    expect quit(program) == 0
+
+    exported = read_file("timeline.csv") else panic("it was exported")
+    expect exported.lines()[..7] == [
+      "seconds,time,equipment,mode,watts,kilobytes_per_second",
+      "0,0:00:00,Computer,run,0.4,0.05",
+      "0,0:00:00,Camera,off,0,0",
+      "0,0:00:00,Heater,off,0,0",
+      "0,0:00:00,Radio,off,0,0",
+      "360,0:06:00,Camera,photo,1.5,4",
+      "1080,0:18:00,Camera,off,0,0",
+    ]
+  })
+}
+
+test "README.md's later orbits run as shown" with scenarios {
+  with_machine(() => {
+    program = start("later.json")
+    press(program, "o\t\t\t\t\x155\r", "From orbit 3 on, each starts with 4.1 Wh and 126 kB.")
+    press(program, "o\t\t\x152.4\r", "runs short in orbit 67, slot 16 (1:30:00), by 0.04 Wh.")
+    press(program, "f", "Showing orbit 67")
+  })
+}
+
 test "with no plan or with --help, it says how to run it, and makes no file" with scenarios {
   with_machine(() => {
     bare = run_command("")
